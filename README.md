@@ -1,0 +1,3 @@
+# Well Nested HTML
+
+A Stet package that assembles HTML pages from elements and reusable fragments. SPEC.md describes it.
