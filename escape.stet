@@ -1,0 +1,11 @@
+// The one way in which outside text gets into the output.
+
+// Appends text for a browser to read back unchanged, as content or as a quoted attribute value.
+// HTML has no way to write a NUL, so that becomes U+FFFD.
+internal fn add_escaped(edit out: Text, text: Str) {
+  if text.has(0) {
+    out.add_html_escaped(text.replace("\0", "\u{fffd}"))
+  } else {
+    out.add_html_escaped(text)
+  }
+}

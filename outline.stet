@@ -1,0 +1,111 @@
+// Lays a tree out as a list, in the order that it will be written. The later stages loop over that
+// list, and only this module knows about the nodes that write nothing, such as groups.
+
+import ./nodes { Element, Node }
+import ./problems { Landmark, Problem, Reason, Step }
+
+// Browsers put anything that's deeper than this beside its parent, and not inside it.
+const max_element_depth = 512
+
+// This counts every kind of node, and keeps the walk within the stack.
+const max_node_depth = 4096
+
+// A page is one `html` element, and a part is whatever a `body` may hold.
+internal type Whole = page | part
+
+internal type Content = top | element(read Element) | text(Str)
+
+// An element or a text. Its descendants are the items after it, up to `end`.
+internal data Item { content: Content, parent: Size, end: Size, waypoint: Size? }
+
+// One step of a path. Its number is only worked out if there's a problem to report.
+data Waypoint { landmark: Landmark, up: Size? }
+
+// The first item is the top, which stands for the document or the body, and is its own parent.
+internal type Outline {
+  internal readonly whole: Whole,
+  internal readonly items: List<Item>,
+  waypoints: List<Waypoint>,
+}
+
+// Where the walk has got to.
+data Position { parent: Size, waypoint: Size?, element_depth: Int, node_depth: Int }
+
+internal fn Outline.of(root: Node, whole: Whole) -> Outline fails Problem {
+  top = Item { content: :top, parent: 0, end: 1, waypoint: none }
+  var outline = Outline { whole, items: [top], waypoints: [] }
+
+  // A part will be inside an `html` and a `body`.
+  element_depth = if whole is :page { 0 } else { 2 }
+  outline.add(root, Position { parent: 0, waypoint: none, element_depth, node_depth: 0 })
+  outline.items[0].end = outline.items.size
+  outline
+}
+
+fn Outline.add(edit self, node: Node, outer: Position) fails Problem {
+  from node
+
+  if outer.node_depth >= max_node_depth {
+    fail Problem { path: @path_to(outer.waypoint), reason: :too_deep(max_node_depth) }
+  }
+
+  var inner = Position { ..outer, node_depth: outer.node_depth + 1 }
+  match node.shape {
+    :text(text) => _ = @add_item(:text(text), :text, outer)
+    :group(nodes) => for child in nodes { @add(child, inner) }
+    :element(element) => {
+      at = @add_item(:element(element), :element(element.tag), outer)
+      if outer.element_depth >= max_element_depth {
+        fail @problem(at, :too_deep(max_element_depth))
+      }
+
+      inner.parent = at
+      inner.waypoint = @items[at].waypoint
+      inner.element_depth += 1
+      for child in element.children { @add(child, inner) }
+      @items[at].end = @items.size
+    }
+  }
+}
+
+fn Outline.add_item(
+  edit self,
+  take content: Content,
+  landmark: Landmark,
+  position: Position,
+) -> Size {
+  at = @items.size
+  @items.push(Item { content, parent: position.parent, end: at + 1, waypoint: @waypoints.size })
+  @waypoints.push(Waypoint { landmark, up: position.waypoint })
+  at
+}
+
+// Returns the positions of an item's children.
+internal fn Outline.children(self, parent: Size) -> List<Size> {
+  var children = List<Size>(), at = parent + 1
+  while at < @items[parent].end {
+    children.push(at)
+    at = @items[at].end
+  }
+
+  children
+}
+
+// Returns a problem with the path to the item at `at`.
+internal fn Outline.problem(self, at: Size, take reason: Reason) -> Problem {
+  Problem { path: @path_to(@items[at].waypoint), reason }
+}
+
+fn Outline.path_to(self, last: Size?) -> List<Step> {
+  var path = List<Step>(), next = last
+  while next is some(at) {
+    waypoint = @waypoints[at]
+    first_sibling = waypoint.up else 0
+    number = @waypoints[first_sibling..at].count(other => other == waypoint) + 1
+    path.push(Step { landmark: waypoint.landmark, number })
+    next = waypoint.up
+  }
+
+  path.reverse()
+  path
+}

@@ -1,0 +1,37 @@
+// Why a page was refused, and where.
+
+import ./tags { Tag }
+
+// `path` leads from the outermost node to the one that's at fault.
+pub data Problem { path: List<Step>, reason: Reason }
+
+// `number` counts from 1, among the siblings that have the same landmark.
+pub data Step { landmark: Landmark, number: Int }
+
+pub type Landmark = element(Tag) | text
+
+pub type Reason = | too_deep(limit: Int)
+
+// Returns the path as in "html > body > p[2] > table", where a number 1 is left out.
+pub fn Problem.path_text(self) -> Text { @path.map(step => step_text(step)).join(" > ") }
+
+pub Problem is Shown {
+  fn text(self) -> Text {
+    if @path.is_empty() { explain(@reason) } else { "{@path_text()}: {explain(@reason)}" }
+  }
+}
+
+fn step_text(step: Step) -> Text {
+  name: Text = match step.landmark {
+    :element(tag) => tag.name
+    :text => "#text"
+  }
+
+  if step.number == 1 { name } else { "{name}[{step.number}]" }
+}
+
+fn explain(reason: Reason) -> Text {
+  match reason {
+    :too_deep(limit) => "this is nested more than {limit} levels deep"
+  }
+}

@@ -1,0 +1,129 @@
+// The elements of HTML, and what each may contain.
+
+// Where an element may stand.
+// - `phrasing`: in running text, and wherever a block may.
+// - `block`: only in an element that holds flow content.
+// - `part`: only in the parents that name it, as a list names `li`.
+pub type Category = phrasing | block | part
+
+// What an element may contain, besides the parts that it names.
+// - `void`: nothing, and it has no end tag.
+// - `parts`: nothing else.
+// - `text`: text, and no elements.
+// - `phrasing`: text and phrasing elements.
+// - `flow`: those, and blocks.
+// - `transparent`: whatever its parent may.
+pub type Contents = void | parts | text | phrasing | flow | transparent
+
+pub table Tag | category: Category | holds: Contents {
+  a           | :phrasing          | :transparent
+  abbr        | :phrasing          | :phrasing
+  address     | :block             | :flow
+  area        | :phrasing          | :void
+  article     | :block             | :flow
+  aside       | :block             | :flow
+  audio       | :phrasing          | :transparent
+  b           | :phrasing          | :phrasing
+  base        | :part              | :void
+  bdi         | :phrasing          | :phrasing
+  bdo         | :phrasing          | :phrasing
+  blockquote  | :block             | :flow
+  body        | :part              | :flow
+  br          | :phrasing          | :void
+  button      | :phrasing          | :phrasing
+  canvas      | :phrasing          | :transparent
+  caption     | :part              | :flow
+  cite        | :phrasing          | :phrasing
+  code        | :phrasing          | :phrasing
+  col         | :part              | :void
+  colgroup    | :part              | :parts
+  data        | :phrasing          | :phrasing
+  datalist    | :phrasing          | :parts
+  dd          | :part              | :flow
+  del         | :phrasing          | :transparent
+  details     | :block             | :flow
+  dfn         | :phrasing          | :phrasing
+  dialog      | :block             | :flow
+  div         | :block             | :flow
+  dl          | :block             | :parts
+  dt          | :part              | :flow
+  em          | :phrasing          | :phrasing
+  embed       | :phrasing          | :void
+  fieldset    | :block             | :flow
+  figcaption  | :part              | :flow
+  figure      | :block             | :flow
+  footer      | :block             | :flow
+  form        | :block             | :flow
+  h1          | :block             | :phrasing
+  h2          | :block             | :phrasing
+  h3          | :block             | :phrasing
+  h4          | :block             | :phrasing
+  h5          | :block             | :phrasing
+  h6          | :block             | :phrasing
+  head        | :part              | :parts
+  header      | :block             | :flow
+  hgroup      | :block             | :parts
+  hr          | :block             | :void
+  html        | :part              | :parts
+  i           | :phrasing          | :phrasing
+  iframe      | :phrasing          | :parts
+  img         | :phrasing          | :void
+  input       | :phrasing          | :void
+  ins         | :phrasing          | :transparent
+  kbd         | :phrasing          | :phrasing
+  label       | :phrasing          | :phrasing
+  legend      | :part              | :phrasing
+  li          | :part              | :flow
+  link        | :phrasing          | :void
+  main        | :block             | :flow
+  map         | :phrasing          | :transparent
+  mark        | :phrasing          | :phrasing
+  menu        | :block             | :parts
+  meta        | :part              | :void
+  meter       | :phrasing          | :phrasing
+  nav         | :block             | :flow
+  noscript    | :phrasing          | :transparent
+  object      | :phrasing          | :transparent
+  ol          | :block             | :parts
+  optgroup    | :part              | :parts
+  option      | :part              | :text
+  output      | :phrasing          | :phrasing
+  p           | :block             | :phrasing
+  picture     | :phrasing          | :parts
+  pre         | :block             | :phrasing
+  progress    | :phrasing          | :phrasing
+  q           | :phrasing          | :phrasing
+  rp          | :part              | :text
+  rt          | :part              | :phrasing
+  ruby        | :phrasing          | :phrasing
+  s           | :phrasing          | :phrasing
+  samp        | :phrasing          | :phrasing
+  script      | :phrasing          | :parts
+  search      | :block             | :flow
+  section     | :block             | :flow
+  select      | :phrasing          | :parts
+  small       | :phrasing          | :phrasing
+  source      | :part              | :void
+  span        | :phrasing          | :phrasing
+  strong      | :phrasing          | :phrasing
+  style       | :part              | :parts
+  sub         | :phrasing          | :phrasing
+  summary     | :part              | :phrasing
+  sup         | :phrasing          | :phrasing
+  table       | :block             | :parts
+  tbody       | :part              | :parts
+  td          | :part              | :flow
+  textarea    | :phrasing          | :text
+  tfoot       | :part              | :parts
+  th          | :part              | :flow
+  thead       | :part              | :parts
+  time        | :phrasing          | :phrasing
+  title       | :part              | :text
+  tr          | :part              | :parts
+  track       | :part              | :void
+  u           | :phrasing          | :phrasing
+  ul          | :block             | :parts
+  var         | :phrasing          | :phrasing
+  video       | :phrasing          | :transparent
+  wbr         | :phrasing          | :void
+}
