@@ -15,8 +15,9 @@ internal type Whole = page | part
 
 internal type Content = top | element(read Element) | text(Str)
 
-// An element or a text. Its descendants are the items after it, up to `end`.
-internal data Item { content: Content, parent: Size, end: Size, waypoint: Size? }
+// An element or a text. Its descendants are the items after it, up to `end`, and `depth`
+// counts the elements around it.
+internal data Item { content: Content, parent: Size, end: Size, depth: Size, waypoint: Size? }
 
 // One step of a path. Its number is only worked out if there's a problem to report.
 data Waypoint { landmark: Landmark, up: Size? }
@@ -29,10 +30,10 @@ internal type Outline {
 }
 
 // Where the walk has got to.
-data Position { parent: Size, waypoint: Size?, element_depth: Int, node_depth: Int }
+data Position { parent: Size, waypoint: Size?, element_depth: Size, node_depth: Size }
 
 internal fn Outline.of(root: Node, whole: Whole) -> Outline fails Problem {
-  top = Item { content: :top, parent: 0, end: 1, waypoint: none }
+  top = Item { content: :top, parent: 0, end: 1, depth: 0, waypoint: none }
   var outline = Outline { whole, items: [top], waypoints: [] }
 
   // A part will be inside an `html` and a `body`.
@@ -75,7 +76,14 @@ fn Outline.add_item(
   position: Position,
 ) -> Size {
   at = @items.size
-  @items.push(Item { content, parent: position.parent, end: at + 1, waypoint: @waypoints.size })
+  @items.push(Item {
+    content,
+    parent: position.parent,
+    end: at + 1,
+    depth: position.element_depth,
+    waypoint: @waypoints.size,
+  })
+
   @waypoints.push(Waypoint { landmark, up: position.waypoint })
   at
 }

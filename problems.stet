@@ -10,7 +10,7 @@ pub data Step { landmark: Landmark, number: Int }
 
 pub type Landmark = element(Tag) | text
 
-pub type Reason = | too_deep(limit: Int)
+pub type Reason = not_a_page | not_allowed_in(Tag) | only_allowed_in(Tag) | too_deep(limit: Int)
 
 // Returns the path as in "html > body > p[2] > table", where a number 1 is left out.
 pub fn Problem.path_text(self) -> Text { @path.map(step => step_text(step)).join(" > ") }
@@ -32,6 +32,9 @@ fn step_text(step: Step) -> Text {
 
 fn explain(reason: Reason) -> Text {
   match reason {
+    :not_a_page => "a page has to be one html element"
+    :not_allowed_in(ancestor) => "this isn't allowed in {ancestor.name}"
+    :only_allowed_in(ancestor) => "this is only allowed in {ancestor.name}"
     :too_deep(limit) => "this is nested more than {limit} levels deep"
   }
 }

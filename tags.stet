@@ -127,3 +127,44 @@ pub table Tag | category: Category | holds: Contents {
   video       | :phrasing          | :transparent
   wbr         | :phrasing          | :void
 }
+
+internal fn Tag.is_heading(self) -> Bool { self is :h1 | :h2 | :h3 | :h4 | :h5 | :h6 }
+
+internal fn Tag.is_section(self) -> Bool { self is :article | :aside | :nav | :section }
+
+// The children that an element takes by name, whatever its contents are. These rows and the next
+// table's follow the HTML standard, except that a `tr` or a `col` isn't a part of a `table`, since
+// a browser would put another element between the two.
+internal table names_part(parent: Tag, child: Tag) -> Bool {
+  :html                          | :head or :body                         => true
+  :head                          | :title or :base or :meta or :link or :style or :script or :noscript => true
+  :ul or :ol or :menu            | :li or :script                         => true
+  :dl                            | :dt or :dd or :div or :script          => true
+  :table                         | :caption or :colgroup or :thead or :tbody or :tfoot or :script => true
+  :colgroup                      | :col                                   => true
+  :thead or :tbody or :tfoot     | :tr or :script                         => true
+  :tr                            | :td or :th or :script                  => true
+  :select                        | :option or :optgroup or :hr or :script => true
+  :optgroup or :datalist         | :option or :script                     => true
+  :picture                       | :source or :img or :script             => true
+  :audio or :video               | :source or :track                      => true
+  :ruby                          | :rt or :rp                             => true
+  :details                       | :summary                               => true
+  :fieldset                      | :legend                                => true
+  :figure                        | :figcaption                            => true
+  :hgroup                        | :p or :script                          => true
+  :hgroup or :summary or :legend | _                                      => child.is_heading()
+  _                              | _                                      => false
+}
+
+// The elements that may not be inside another at any depth.
+internal table excludes(ancestor: Tag, tag: Tag) -> Bool {
+  _                      | :main                                    => ancestor is not :html | :body | :div | :form
+  :a or :dfn or :form or :label or :meter or :noscript or :progress | _ => tag == ancestor
+  :audio or :video       | :audio or :video                         => true
+  :caption               | :table                                   => true
+  :header or :footer or :address or :dt or :th | :header or :footer => true
+  :address               | :address                                 => true
+  :address or :dt or :th | _                                        => tag.is_heading() or tag.is_section() or tag is :hgroup
+  _                      | _                                        => false
+}

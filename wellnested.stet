@@ -3,6 +3,7 @@
 
 pub module
 
+import ./nesting { check_nesting }
 import ./nodes { Element }
 import ./outline { Outline, Whole }
 import ./problems
@@ -36,5 +37,6 @@ pub fn render_part(root: Node) -> Text fails Problem { render(root, :part) }
 
 fn render(root: Node, whole: Whole) -> Text fails Problem {
   outline = Outline.of(root, whole)
+  check_nesting(outline)
   writer.write(outline)
 }

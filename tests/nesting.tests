@@ -1,0 +1,63 @@
+import wellnested { Problem, Step, Tag, group, render_part, text }
+import ./helpers { el, is_accepted, nest, outcome, page, page_outcome }
+
+test "a table in a paragraph is refused with its path" {
+  paragraphs = [el(:p), el(:hr), group([el(:p, [el(:table)])])]
+  expect page_outcome(page([], paragraphs)) == "html > body > p[2] > table: this isn't allowed in p"
+  expect render_part(group(paragraphs)) fails Problem {
+    path: [
+      Step { landmark: :element(:p), number: 2 },
+      Step { landmark: :element(:table), number: 1 },
+    ],
+    reason: :not_allowed_in(:p),
+  }
+}
+
+test "some elements are refused at any depth" {
+  expect outcome(nest([:a, :div, :b, :a])) == "a > div > b > a: this isn't allowed in a"
+  expect outcome(nest([:form, :div, :form])) == "form > div > form: this isn't allowed in form"
+  expect outcome(nest([:button, :i, :input])) == "button > i > input: this isn't allowed in button"
+  expect outcome(nest([:header, :div, :footer]))
+    == "header > div > footer: this isn't allowed in header"
+  expect outcome(nest([:article, :main])) == "article > main: this isn't allowed in article"
+  expect not is_accepted(nest([:table, :caption, :div, :table]))
+  expect not is_accepted(nest([:table, :tbody, :tr, :th, :h2]))
+  expect not is_accepted(nest([:video, :b, :audio]))
+  expect is_accepted(nest([:div, :main, :table, :tbody, :tr, :td, :table]))
+  expect is_accepted(group([nest([:a, :b]), el(:a)]))
+}
+
+test "a transparent element holds what its parent may" {
+  expect is_accepted(nest([:div, :a, :ins, :h2], [text("x")]))
+  expect outcome(nest([:p, :a, :ins, :h2])) == "p > a > ins > h2: this isn't allowed in p"
+  expect not is_accepted(nest([:video, :a, :source]))
+}
+
+test "a part needs the parent that names it" {
+  expect outcome(el(:li)) == "li: this isn't allowed in body"
+  expect outcome(nest([:ul, :div])) == "ul > div: this isn't allowed in ul"
+  expect outcome(nest([:table, :tr])) == "table > tr: this isn't allowed in table"
+  expect outcome(el(:area)) == "area: this is only allowed in map"
+  expect is_accepted(nest([:map, :p, :area]))
+  expect is_accepted(nest([:select, :optgroup, :option], [text("x")]))
+  expect is_accepted(nest([:details, :summary, :h2]))
+}
+
+test "a div in a dl holds terms, and a noscript in the head holds metadata" {
+  expect is_accepted(nest([:dl, :div], [el(:dt), el(:dd)]))
+  expect outcome(nest([:dl, :div, :p])) == "dl > div > p: this isn't allowed in div"
+  expect not is_accepted(nest([:dl, :div], [text("x")]))
+  expect page_outcome(page([nest([:noscript, :link])], [])).starts_with("<!doctype")
+  expect page_outcome(page([nest([:noscript, :img])], []))
+    == "html > head > noscript > img: this isn't allowed in head"
+}
+
+test "text is refused where a browser would move, drop or run it" {
+  tag = each<Tag>(:table, :ul, :select, :br, :script, :iframe)
+  content = each("", " ", "x")
+  expect outcome(el(tag, [text(content)])) == "{tag.name} > #text: this isn't allowed in {tag.name}"
+}
+
+expect outcome(nest([:textarea, :b])) == "textarea > b: this isn't allowed in textarea"
+expect page_outcome(el(:body)) == "body: a page has to be one html element"
+expect page_outcome(text("x")) == "#text: a page has to be one html element"
