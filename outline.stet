@@ -3,6 +3,7 @@
 
 import ./nodes { Element, Node }
 import ./problems { Landmark, Problem, Reason, Step }
+import ./tags { Tag }
 
 // Browsers put anything that's deeper than this beside its parent, and not inside it.
 const max_element_depth = 512
@@ -86,6 +87,11 @@ fn Outline.add_item(
 
   @waypoints.push(Waypoint { landmark, up: position.waypoint })
   at
+}
+
+// Returns none for a text, and for the top.
+internal fn Outline.tag(self, at: Size) -> Tag? {
+  if @items[at].content is :element(element) { element.tag } else { none }
 }
 
 // Returns the positions of an item's children.

@@ -10,7 +10,15 @@ pub data Step { landmark: Landmark, number: Int }
 
 pub type Landmark = element(Tag) | text
 
-pub type Reason = not_a_page | not_allowed_in(Tag) | only_allowed_in(Tag) | too_deep(limit: Int)
+pub type Reason =
+  | not_a_page
+  | not_allowed_in(Tag)
+  | only_allowed_in(Tag)
+  | out_of_order
+  | only_one_allowed
+  | missing_child(Tag)
+  | missing_heading
+  | too_deep(limit: Int)
 
 // Returns the path as in "html > body > p[2] > table", where a number 1 is left out.
 pub fn Problem.path_text(self) -> Text { @path.map(step => step_text(step)).join(" > ") }
@@ -35,6 +43,10 @@ fn explain(reason: Reason) -> Text {
     :not_a_page => "a page has to be one html element"
     :not_allowed_in(ancestor) => "this isn't allowed in {ancestor.name}"
     :only_allowed_in(ancestor) => "this is only allowed in {ancestor.name}"
+    :out_of_order => "this is out of order among its siblings"
+    :only_one_allowed => "its parent may have only one of these"
+    :missing_child(tag) => "this needs a child {tag.name}"
+    :missing_heading => "this needs a heading"
     :too_deep(limit) => "this is nested more than {limit} levels deep"
   }
 }

@@ -5,6 +5,7 @@ pub module
 
 import ./nesting { check_nesting }
 import ./nodes { Element }
+import ./order { check_order }
 import ./outline { Outline, Whole }
 import ./problems
 import ./tags
@@ -38,5 +39,6 @@ pub fn render_part(root: Node) -> Text fails Problem { render(root, :part) }
 fn render(root: Node, whole: Whole) -> Text fails Problem {
   outline = Outline.of(root, whole)
   check_nesting(outline)
+  check_order(outline)
   writer.write(outline)
 }
