@@ -1,4 +1,6 @@
-import wellnested { Problem, Step, Tag, group, render_part, text }
+import wellnested { Problem, Step, Tag, group, render_page, render_part, text }
+import ./browser
+import ./growing { grown_page }
 import ./helpers { el, is_accepted, nest, outcome, page, page_outcome }
 
 test "a table in a paragraph is refused with its path" {
@@ -61,3 +63,7 @@ test "text is refused where a browser would move, drop or run it" {
 expect outcome(nest([:textarea, :b])) == "textarea > b: this isn't allowed in textarea"
 expect page_outcome(el(:body)) == "body: a page has to be one html element"
 expect page_outcome(text("x")) == "#text: a page has to be one html element"
+
+test "a browser keeps the shape of any page that's accepted" (seed: u64) {
+  expect browser.keeps_page(render_page(grown_page(seed)))
+}
