@@ -4,7 +4,7 @@
 import ./nodes { Element }
 import ./outline { Outline }
 import ./problems { Problem, Reason }
-import ./tags { Contents, Tag, excludes, names_part }
+import ./tags { Category, Contents, Tag, excludes, names_part }
 
 internal fn check_nesting(outline: Outline) fails Problem {
   var ancestors: List<Tag> = if outline.whole is :page { [] } else { [:html, :body] }
@@ -33,7 +33,7 @@ fn text_refusal(ancestors: [Tag]) -> Reason? {
 fn element_refusal(ancestors: [Tag], element: Element) -> Reason? {
   tag = element.tag
   host = host_of(ancestors) else return if tag is :html { none } else { :not_a_page }
-  if not is_named_part(ancestors, tag) and not admits(host.holds, tag) {
+  if not is_named_part(ancestors, tag) and not admits(host.holds, element) {
     return :not_allowed_in(host.tag)
   }
 
@@ -57,8 +57,10 @@ fn host_of(ancestors: [Tag]) -> Host? {
   Host { tag, holds: if is_term_group { :parts } else { tag.holds } }
 }
 
-fn admits(holds: Contents, tag: Tag) -> Bool {
-  match tag.category {
+fn admits(holds: Contents, element: Element) -> Bool {
+  is_microdata = element.tag is :meta and element.has("itemprop")
+  category: Category = if is_microdata { :phrasing } else { element.tag.category }
+  match category {
     :phrasing => holds is :phrasing | :flow
     :block => holds is :flow
     :part => false
@@ -76,5 +78,10 @@ fn is_named_part(ancestors: [Tag], tag: Tag) -> Bool {
 
 // Whether an element takes clicks of its own, which would compete with a link or button around it.
 fn is_interactive(element: Element) -> Bool {
-  element.tag is :a | :button | :details | :embed | :iframe | :input | :label | :select | :textarea
+  element.has("tabindex") or match element.tag {
+    :a | :button | :details | :embed | :iframe | :label | :select | :textarea => true
+    :audio | :video => element.has("controls")
+    :input => not element.is_hidden_input()
+    else => false
+  }
 }

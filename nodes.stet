@@ -1,6 +1,7 @@
 // The tree that callers build. Nothing here is checked until it's rendered, since what an element
 // may hold depends on where it ends up.
 
+import ./names { AttributeName }
 import ./tags { Tag }
 
 // A piece of a page: an element, some text, or several of those.
@@ -8,4 +9,42 @@ pub type Node { internal shape: Shape }
 
 internal type Shape = element(Element) | text(Text) | group(List<Node>)
 
-internal data Element { tag: Tag, children: List<Node> }
+internal data Element { tag: Tag, attributes: List<Attribute> = [], children: List<Node> }
+
+// A flag that's off isn't present, and `element` drops it.
+pub type Attribute {
+  internal name: AttributeName,
+  internal value: Text,
+  internal is_present: Bool = true,
+}
+
+// Returns the value of the first attribute with this name.
+internal fn Element.get(self, name: Str) -> Str? {
+  found = try @attributes.first_where(attribute => attribute.name.text == name)
+  found.value
+}
+
+internal fn Element.has(self, name: Str) -> Bool { @get(name) is not none }
+
+internal fn Element.is_hidden_input(self) -> Bool {
+  @tag is :input and @get("type") is some(kind) and kind.equals_no_case_ascii("hidden")
+}
+
+// Adds classes to an element, or to each outermost element of anything else. They're merged with
+// those that it has.
+pub fn Node.with_class(take self, classes: Str) -> Node {
+  @edit_outermost((edit element) => element.attributes.push(Attribute {
+    name: "class",
+    value: classes,
+  }))
+
+  self
+}
+
+fn Node.edit_outermost(edit self, change: fn(edit Element)) {
+  match edit @shape {
+    :element(element) => change(edit element)
+    :text(_) => {}
+    :group(children) => for edit child in children { child.edit_outermost(change) }
+  }
+}

@@ -18,6 +18,8 @@ pub type Reason =
   | only_one_allowed
   | missing_child(Tag)
   | missing_heading
+  | attribute_not_allowed(name: Text)
+  | repeated_attribute(name: Text)
   | too_deep(limit: Int)
 
 // Returns the path as in "html > body > p[2] > table", where a number 1 is left out.
@@ -47,6 +49,8 @@ fn explain(reason: Reason) -> Text {
     :only_one_allowed => "its parent may have only one of these"
     :missing_child(tag) => "this needs a child {tag.name}"
     :missing_heading => "this needs a heading"
+    :attribute_not_allowed(name) => "this can't have the attribute {name}"
+    :repeated_attribute(name) => "the attribute {name} is given twice"
     :too_deep(limit) => "this is nested more than {limit} levels deep"
   }
 }

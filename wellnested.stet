@@ -3,6 +3,8 @@
 
 pub module
 
+import ./attributes { check_attributes }
+import ./names
 import ./nesting { check_nesting }
 import ./nodes { Element }
 import ./order { check_order }
@@ -12,6 +14,8 @@ import ./tags
 import ./writer
 
 pub type Node = nodes.Node
+pub type Attribute = nodes.Attribute
+pub type AttributeName = names.AttributeName
 pub type Tag = tags.Tag
 pub type Category = tags.Category
 pub type Contents = tags.Contents
@@ -20,8 +24,13 @@ pub type Step = problems.Step
 pub type Landmark = problems.Landmark
 pub type Reason = problems.Reason
 
-pub fn element(tag: Tag, take children: List<Node> = []) -> Node {
-  Node { shape: :element(Element { tag, children }) }
+pub fn element(
+  tag: Tag,
+  take attributes: List<Attribute> = [],
+  take children: List<Node> = [],
+) -> Node {
+  attributes.retain(given => given.is_present)
+  Node { shape: :element(Element { tag, attributes, children }) }
 }
 
 // Text from anywhere. It's escaped when it's written.
@@ -29,6 +38,19 @@ pub fn text(take content: Text) -> Node { Node { shape: :text(content) } }
 
 // Several nodes that stand where one is expected. An empty group writes nothing.
 pub fn group(take children: List<Node>) -> Node { Node { shape: :group(children) } }
+
+// An attribute whose value may come from anywhere. It's escaped when it's written.
+pub fn attribute(take name: AttributeName, take value: Text) -> Attribute {
+  Attribute { name, value }
+}
+
+// An attribute such as `disabled`, which is either there or not.
+pub fn flag(take name: AttributeName, is_on: Bool = true) -> Attribute {
+  Attribute { name, value: "", is_present: is_on }
+}
+
+// Classes, separated by whitespace. An element's class lists are merged into one.
+pub fn class(take classes: Text) -> Attribute { attribute("class", classes) }
 
 // Returns a whole document, with its doctype. `root` has to come to one `html` element.
 pub fn render_page(root: Node) -> Text fails Problem { render(root, :page) }
@@ -40,5 +62,6 @@ fn render(root: Node, whole: Whole) -> Text fails Problem {
   outline = Outline.of(root, whole)
   check_nesting(outline)
   check_order(outline)
+  check_attributes(outline)
   writer.write(outline)
 }

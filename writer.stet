@@ -1,6 +1,8 @@
 // Writes an outline that has been checked.
 
+import ./attributes { is_list, merge }
 import ./escape { add_escaped }
+import ./nodes { Attribute }
 import ./outline { Outline }
 
 internal fn write(outline: Outline) -> Text {
@@ -14,7 +16,9 @@ fn write_item(edit out: Text, outline: Outline, at: Size) {
     :top => write_children(edit out, outline, at)
     :text(text) => add_escaped(edit out, text)
     :element(element) => {
-      out.add("<{element.tag.name}>")
+      out.add("<{element.tag.name}")
+      write_attributes(edit out, element.attributes)
+      out.push('>')
       if element.tag.holds is :void { return }
 
       // A browser drops a line feed that comes straight after these tags, so it's given a spare.
@@ -27,6 +31,28 @@ fn write_item(edit out: Text, outline: Outline, at: Size) {
 
 fn write_children(edit out: Text, outline: Outline, parent: Size) {
   for child in outline.children(parent) { write_item(edit out, outline, child) }
+}
+
+fn write_attributes(edit out: Text, attributes: [Attribute]) {
+  for index, attribute in attributes {
+    name = attribute.name.text
+    if not is_list(attribute.name) {
+      write_attribute(edit out, name, attribute.value)
+    } else if not attributes[..index].any(earlier => earlier.name.text == name) {
+      var words = List<Str>()
+      for other in attributes[index..] {
+        if other.name.text == name { words.append(other.value.words().list()) }
+      }
+
+      if not words.is_empty() { write_attribute(edit out, name, merge(words).join(" ")) }
+    }
+  }
+}
+
+fn write_attribute(edit out: Text, name: Str, value: Str) {
+  out.add(" {name}=\"")
+  add_escaped(edit out, value)
+  out.push('"')
 }
 
 fn starts_with_line_feed(outline: Outline, parent: Size) -> Bool {

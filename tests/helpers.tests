@@ -2,7 +2,7 @@
 
 import wellnested { Node, Tag, element, group, render_page, render_part, text }
 
-pub fn el(tag: Tag, take children: List<Node> = []) -> Node { element(tag, children) }
+pub fn el(tag: Tag, take children: List<Node> = []) -> Node { element(tag, [], children) }
 
 // Returns a part's HTML, or the message with which it's refused.
 pub fn outcome(node: Node) -> Text {

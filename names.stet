@@ -1,0 +1,127 @@
+// The attributes of HTML: which elements have each, and what its value means.
+
+import ./tags { Tag }
+
+// An attribute's name. It can only be written as a string literal with no interpolation, so it
+// never comes from outside data, and a name that HTML doesn't have stops the build.
+pub type AttributeName { internal readonly text: Text, is_global: Bool }
+
+pub AttributeName is FromLiteral<()> {
+  fn plan(pieces: [Str], _known: [()?]) -> (Str, Bool) fails Refused {
+    name = pieces[0]
+    if not is_known(name) {
+      fail Refused { message: "HTML has no attribute {name}. One of your own begins with data-." }
+    }
+
+    (name, is_global(name))
+  }
+
+  fn fill(plan: (Str, Bool), .._holes: ()) -> AttributeName {
+    AttributeName { text: plan.0, is_global: plan.1 }
+  }
+}
+
+internal fn AttributeName.suits(self, tag: Tag) -> Bool {
+  @is_global or lists(own_attributes(tag), @text)
+}
+
+fn is_known(name: Str) -> Bool {
+  is_global(name) or Tag.all.any(tag => lists(own_attributes(tag), name))
+}
+
+fn is_global(name: Str) -> Bool {
+  if name.strip_prefix("data-") is some(rest) { return is_word(rest) }
+  if name.strip_prefix("aria-") is some(rest) { return lists(aria_attributes, rest) }
+  lists(global_attributes, name)
+}
+
+// Capitals are left out because a browser would lower them, and two names could become one.
+fn is_word(text: Str) -> Bool {
+  not text.is_empty() and text.bytes.all(c => c is 'a'..='z' | '0'..='9' | '-' | '_' | '.' | ':')
+}
+
+fn lists(names: Str, name: Str) -> Bool { names.words().has(name) }
+
+const global_attributes = """
+  accesskey autocapitalize autocorrect autofocus class contenteditable dir draggable enterkeyhint
+  hidden inert inputmode is itemid itemprop itemscope itemtype lang nonce popover role slot
+  spellcheck style tabindex title translate writingsuggestions
+  """
+
+const aria_attributes = """
+  atomic autocomplete braillelabel brailleroledescription busy checked colcount colindex
+  colindextext colspan current description disabled expanded haspopup hidden invalid keyshortcuts
+  label level live modal multiline multiselectable orientation placeholder posinset pressed readonly
+  relevant required roledescription rowcount rowindex rowindextext rowspan selected setsize sort
+  valuemax valuemin valuenow valuetext
+  """
+
+table own_attributes(tag: Tag) -> Str {
+  :a                => "href target download ping rel hreflang type referrerpolicy"
+  :area             => "alt coords shape href target download ping rel referrerpolicy"
+  :audio            => "src crossorigin preload autoplay loop muted controls"
+  :base             => "href target"
+  :blockquote or :q => "cite"
+  :button           => button_attributes
+  :canvas           => "width height"
+  :col or :colgroup => "span"
+  :data or :li      => "value"
+  :del or :ins      => "cite datetime"
+  :details          => "name open"
+  :dialog           => "open closedby"
+  :embed            => "src type width height"
+  :fieldset         => "disabled name"
+  :form             => "accept-charset action autocomplete enctype method name novalidate rel target"
+  :iframe           => "src name sandbox allow allowfullscreen width height referrerpolicy loading"
+  :img              => image_attributes
+  :input            => input_attributes
+  :link             => link_attributes
+  :map or :output   => "name"
+  :meta             => "name http-equiv content charset media property"
+  :meter            => "value min max low high optimum"
+  :object           => "data type name width height"
+  :ol               => "reversed start type"
+  :optgroup         => "disabled label"
+  :option           => "disabled label selected value"
+  :progress         => "value max"
+  :script           => script_attributes
+  :select           => "autocomplete disabled multiple name required size"
+  :source           => "type media src srcset sizes width height"
+  :style            => "media blocking"
+  :td               => "colspan rowspan"
+  :textarea         => textarea_attributes
+  :th               => "colspan rowspan scope abbr"
+  :time             => "datetime"
+  :track            => "default kind label src srclang"
+  :video            => "src crossorigin poster preload autoplay playsinline loop muted controls width height"
+  else              => ""
+}
+
+const button_attributes = """
+  command disabled formaction formenctype formmethod formnovalidate formtarget name
+  popovertargetaction type value
+  """
+
+const image_attributes = """
+  alt src srcset sizes crossorigin ismap width height referrerpolicy decoding loading fetchpriority
+  """
+
+const input_attributes = """
+  type name value accept alpha alt autocomplete capture checked colorspace dirname disabled
+  formaction formenctype formmethod formnovalidate formtarget height max maxlength min minlength
+  multiple pattern placeholder popovertargetaction readonly required size src step width
+  """
+
+const link_attributes = """
+  href crossorigin rel as media hreflang type sizes imagesrcset imagesizes referrerpolicy integrity
+  blocking color disabled fetchpriority
+  """
+
+const script_attributes = """
+  src type nomodule async defer crossorigin integrity referrerpolicy blocking fetchpriority
+  """
+
+const textarea_attributes = """
+  autocomplete cols dirname disabled maxlength minlength name placeholder readonly required rows
+  wrap
+  """

@@ -1,0 +1,55 @@
+import html
+import wellnested { attribute, class, element, flag, group, render_part, text }
+import ./helpers { el, is_accepted, outcome }
+
+test "attributes are written in order, and a flag only when it's on" {
+  attributes = [
+    attribute("name", "a\"b"),
+    flag("required"),
+    flag("disabled", false),
+    attribute("data-row", "7"),
+  ]
+  expect outcome(element(:input, attributes)) == `<input name="a&quot;b" required="" data-row="7">`
+}
+
+test "a value never becomes another attribute, and reads back as itself" (value: Text) {
+  tokens = html.tokens(render_part(element(:img, [attribute("alt", value)])))
+  expect tokens is [:start(tag)] and tag.attributes == [("alt", value.replace("\0", "\u{fffd}"))]
+}
+
+test "an attribute has to suit its element, and be given once" {
+  expect outcome(element(:div, [attribute("href", "/")]))
+    == "div: this can't have the attribute href"
+  expect outcome(element(:p, [attribute("lang", "en"), attribute("lang", "fr")]))
+    == "p: the attribute lang is given twice"
+}
+
+test "class lists are merged where the first one stood" {
+  attributes = [class(" a\tb "), attribute("lang", "en"), attribute("class", "c a")]
+  expect outcome(element(:p, attributes).with_class("b B")) == `<p class="a b c B" lang="en"></p>`
+  expect outcome(element(:p, [class(" ")])) == "<p></p>"
+  expect outcome(group([el(:p, [el(:b)]), text("x"), group([el(:hr)])]).with_class("k"))
+    == `<p class="k"><b></b></p>x<hr class="k">`
+}
+
+type Word = red | green | blue | gray
+
+test "merging loses no class and repeats none" (lists: List<List<Word>>) {
+  var expected = List<Text>()
+  for list in lists {
+    for word in list { expected.push_unique(word.name) }
+  }
+
+  node = element(:hr, lists.map(list => class(list.map(word => word.name).join(" "))))
+  expect outcome(node)
+    == if expected.is_empty() { "<hr>" } else { "<hr class=\"{expected.join(" ")}\">" }
+}
+
+test "attributes can decide where an element may stand" {
+  expect is_accepted(el(:button, [element(:input, [attribute("type", "HIDDEN")])]))
+  expect is_accepted(el(:a, [el(:video)]))
+  expect not is_accepted(el(:a, [element(:video, [flag("controls")])]))
+  expect not is_accepted(el(:a, [element(:span, [attribute("tabindex", "0")])]))
+  expect is_accepted(el(:p, [element(:meta, [attribute("itemprop", "price")])]))
+  expect not is_accepted(el(:p, [el(:meta)]))
+}
