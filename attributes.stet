@@ -1,5 +1,6 @@
 // Checks each element's attributes, and merges those that are lists.
 
+import ./addresses { has_safe_scheme, is_inline_image, stays_on_site }
 import ./names { AttributeName }
 import ./nodes { Attribute }
 import ./outline { Outline }
@@ -26,11 +27,24 @@ fn refusal(tag: Tag, attribute: Attribute, earlier: [Attribute]) -> Reason? {
     return :repeated_attribute(name.text)
   }
 
+  if attribute.is_trusted { return none }
+  if name.role is :code { return :needs_code(name.text) }
+  if name.role is :address and not is_safe_address(tag, attribute.value) {
+    return :unsafe_address(name.text)
+  }
+
   none
 }
 
+// A `base` decides which site a script with a relative address comes from.
+table is_safe_address(tag: Tag, address: Str) -> Bool {
+  :script or :base | _ => stays_on_site(address)
+  :img             | _ => has_safe_scheme(address) or is_inline_image(address)
+  _                | _ => has_safe_scheme(address)
+}
+
 // Whether an element may be given this attribute several times, to have the words merged.
-internal fn is_list(name: AttributeName) -> Bool { name.text == "class" }
+internal fn is_list(name: AttributeName) -> Bool { name.role is :classes }
 
 // Returns each word once, in the order in which they first appear.
 internal fn merge(words: [Str]) -> List<Str> {

@@ -4,26 +4,42 @@ import ./tags { Tag }
 
 // An attribute's name. It can only be written as a string literal with no interpolation, so it
 // never comes from outside data, and a name that HTML doesn't have stops the build.
-pub type AttributeName { internal readonly text: Text, is_global: Bool }
+pub type AttributeName {
+  internal readonly text: Text,
+  internal readonly role: Role,
+  is_global: Bool,
+}
+
+// What a browser does with an attribute's value.
+internal type Role = plain | classes | address | code
 
 pub AttributeName is FromLiteral<()> {
-  fn plan(pieces: [Str], _known: [()?]) -> (Str, Bool) fails Refused {
+  fn plan(pieces: [Str], _known: [()?]) -> (Str, Role, Bool) fails Refused {
     name = pieces[0]
     if not is_known(name) {
       fail Refused { message: "HTML has no attribute {name}. One of your own begins with data-." }
     }
 
-    (name, is_global(name))
+    (name, role_of(name), is_global(name))
   }
 
-  fn fill(plan: (Str, Bool), .._holes: ()) -> AttributeName {
-    AttributeName { text: plan.0, is_global: plan.1 }
+  fn fill(plan: (Str, Role, Bool), .._holes: ()) -> AttributeName {
+    AttributeName { text: plan.0, role: plan.1, is_global: plan.2 }
   }
 }
 
 internal fn AttributeName.suits(self, tag: Tag) -> Bool {
   @is_global or lists(own_attributes(tag), @text)
 }
+
+table role_of(name: Str) -> Role {
+  "class"  => :classes
+  "href" or "src" or "action" or "formaction" or "cite" or "poster" or "data" => :address
+  "srcdoc" => :code
+  else     => if is_event_handler(name) { :code } else { :plain }
+}
+
+fn is_event_handler(name: Str) -> Bool { name.strip_prefix("on") is some(event) and is_word(event) }
 
 fn is_known(name: Str) -> Bool {
   is_global(name) or Tag.all.any(tag => lists(own_attributes(tag), name))
@@ -32,7 +48,7 @@ fn is_known(name: Str) -> Bool {
 fn is_global(name: Str) -> Bool {
   if name.strip_prefix("data-") is some(rest) { return is_word(rest) }
   if name.strip_prefix("aria-") is some(rest) { return lists(aria_attributes, rest) }
-  lists(global_attributes, name)
+  is_event_handler(name) or lists(global_attributes, name)
 }
 
 // Capitals are left out because a browser would lower them, and two names could become one.
@@ -72,7 +88,7 @@ table own_attributes(tag: Tag) -> Str {
   :embed            => "src type width height"
   :fieldset         => "disabled name"
   :form             => "accept-charset action autocomplete enctype method name novalidate rel target"
-  :iframe           => "src name sandbox allow allowfullscreen width height referrerpolicy loading"
+  :iframe           => "src srcdoc name sandbox allow allowfullscreen width height referrerpolicy loading"
   :img              => image_attributes
   :input            => input_attributes
   :link             => link_attributes

@@ -1,6 +1,7 @@
 // The tree that callers build. Nothing here is checked until it's rendered, since what an element
 // may hold depends on where it ends up.
 
+import ./code { Code }
 import ./names { AttributeName }
 import ./tags { Tag }
 
@@ -9,13 +10,25 @@ pub type Node { internal shape: Shape }
 
 internal type Shape = element(Element) | text(Text) | group(List<Node>)
 
-internal data Element { tag: Tag, attributes: List<Attribute> = [], children: List<Node> }
+// `code` is the contents of a `script` or a `style`.
+internal data Element {
+  tag: Tag,
+  attributes: List<Attribute> = [],
+  children: List<Node> = [],
+  code: Code? = none,
+}
 
-// A flag that's off isn't present, and `element` drops it.
+// A flag that's off isn't present, and `Node.of` drops it. A trusted value came from a Code.
 pub type Attribute {
   internal name: AttributeName,
   internal value: Text,
   internal is_present: Bool = true,
+  internal is_trusted: Bool = false,
+}
+
+internal fn Node.of(take element: Element) -> Node {
+  element.attributes.retain(attribute => attribute.is_present)
+  Node { shape: :element(element) }
 }
 
 // Returns the value of the first attribute with this name.

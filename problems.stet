@@ -20,6 +20,8 @@ pub type Reason =
   | missing_heading
   | attribute_not_allowed(name: Text)
   | repeated_attribute(name: Text)
+  | needs_code(name: Text)
+  | unsafe_address(name: Text)
   | too_deep(limit: Int)
 
 // Returns the path as in "html > body > p[2] > table", where a number 1 is left out.
@@ -51,6 +53,8 @@ fn explain(reason: Reason) -> Text {
     :missing_heading => "this needs a heading"
     :attribute_not_allowed(name) => "this can't have the attribute {name}"
     :repeated_attribute(name) => "the attribute {name} is given twice"
+    :needs_code(name) => "the attribute {name} takes only code, given by `trusted`"
+    :unsafe_address(name) => "the address in {name} isn't safe"
     :too_deep(limit) => "this is nested more than {limit} levels deep"
   }
 }

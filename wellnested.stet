@@ -3,7 +3,9 @@
 
 pub module
 
+import ./addresses
 import ./attributes { check_attributes }
+import ./code
 import ./names
 import ./nesting { check_nesting }
 import ./nodes { Element }
@@ -16,6 +18,7 @@ import ./writer
 pub type Node = nodes.Node
 pub type Attribute = nodes.Attribute
 pub type AttributeName = names.AttributeName
+pub type Code = code.Code
 pub type Tag = tags.Tag
 pub type Category = tags.Category
 pub type Contents = tags.Contents
@@ -29,8 +32,17 @@ pub fn element(
   take attributes: List<Attribute> = [],
   take children: List<Node> = [],
 ) -> Node {
-  attributes.retain(given => given.is_present)
-  Node { shape: :element(Element { tag, attributes, children }) }
+  Node.of(Element { tag, attributes, children })
+}
+
+// A `script` element with this code in it. For one that has a `src`, use `element`.
+pub fn script(take source: Code, take attributes: List<Attribute> = []) -> Node {
+  Node.of(Element { tag: :script, attributes, code: source })
+}
+
+// A `style` element with these rules in it.
+pub fn style_sheet(take rules: Code, take attributes: List<Attribute> = []) -> Node {
+  Node.of(Element { tag: :style, attributes, code: rules })
 }
 
 // Text from anywhere. It's escaped when it's written.
@@ -51,6 +63,16 @@ pub fn flag(take name: AttributeName, is_on: Bool = true) -> Attribute {
 
 // Classes, separated by whitespace. An element's class lists are merged into one.
 pub fn class(take classes: Text) -> Attribute { attribute("class", classes) }
+
+// An attribute that outside text mustn't fill: an event handler, a `srcdoc`, the address of a
+// script on another site, or a link whose scheme isn't http, https, mailto, tel or sms.
+pub fn trusted(take name: AttributeName, value: Code) -> Attribute {
+  Attribute { name, value: value.text, is_trusted: true }
+}
+
+// Whether an address will be accepted as a link's `href`. Ask this of one that a visitor gave,
+// since one bad link has the whole page refused.
+pub fn is_safe_link(address: Str) -> Bool { addresses.has_safe_scheme(address) }
 
 // Returns a whole document, with its doctype. `root` has to come to one `html` element.
 pub fn render_page(root: Node) -> Text fails Problem { render(root, :page) }

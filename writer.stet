@@ -23,6 +23,7 @@ fn write_item(edit out: Text, outline: Outline, at: Size) {
 
       // A browser drops a line feed that comes straight after these tags, so it's given a spare.
       if element.tag is :pre | :textarea and starts_with_line_feed(outline, at) { out.push('\n') }
+      if element.code is some(code) { out.add(code.text) }
       write_children(edit out, outline, at)
       out.add("</{element.tag.name}>")
     }
