@@ -11,7 +11,7 @@ pub type AttributeName {
 }
 
 // What a browser does with an attribute's value.
-internal type Role = plain | classes | address | code
+internal type Role = plain | classes | id | address | code
 
 pub AttributeName is FromLiteral<()> {
   fn plan(pieces: [Str], _known: [()?]) -> (Str, Role, Bool) fails Refused {
@@ -34,6 +34,7 @@ internal fn AttributeName.suits(self, tag: Tag) -> Bool {
 
 table role_of(name: Str) -> Role {
   "class"  => :classes
+  "id"     => :id
   "href" or "src" or "action" or "formaction" or "cite" or "poster" or "data" => :address
   "srcdoc" => :code
   else     => if is_event_handler(name) { :code } else { :plain }
@@ -60,7 +61,7 @@ fn lists(names: Str, name: Str) -> Bool { names.words().has(name) }
 
 const global_attributes = """
   accesskey autocapitalize autocorrect autofocus class contenteditable dir draggable enterkeyhint
-  hidden inert inputmode is itemid itemprop itemscope itemtype lang nonce popover role slot
+  hidden id inert inputmode is itemid itemprop itemscope itemtype lang nonce popover role slot
   spellcheck style tabindex title translate writingsuggestions
   """
 

@@ -8,7 +8,12 @@ import ./tags { Tag }
 // A piece of a page: an element, some text, or several of those.
 pub type Node { internal shape: Shape }
 
-internal type Shape = element(Element) | text(Text) | group(List<Node>)
+internal type Shape =
+  | element(Element)
+  | text(Text)
+  | group(List<Node>)
+  | fragment(name: Text, children: List<Node>)
+  | slot(List<Node>)
 
 // `code` is the contents of a `script` or a `style`.
 internal data Element {
@@ -24,7 +29,11 @@ pub type Attribute {
   internal value: Text,
   internal is_present: Bool = true,
   internal is_trusted: Bool = false,
+  internal is_on_page: Bool = false,
 }
+
+// Makes an id one of the page's own, even in a fragment, so that it's written as it is.
+pub fn Attribute.on_page(take self) -> Attribute { Attribute { ..self, is_on_page: true } }
 
 internal fn Node.of(take element: Element) -> Node {
   element.attributes.retain(attribute => attribute.is_present)
@@ -58,6 +67,8 @@ fn Node.edit_outermost(edit self, change: fn(edit Element)) {
   match edit @shape {
     :element(element) => change(edit element)
     :text(_) => {}
-    :group(children) => for edit child in children { child.edit_outermost(change) }
+    :group(children) | :fragment(_, children) | :slot(children) => {
+      for edit child in children { child.edit_outermost(change) }
+    }
   }
 }

@@ -1,5 +1,6 @@
 // Lays a tree out as a list, in the order that it will be written. The later stages loop over that
-// list, and only this module knows about the nodes that write nothing, such as groups.
+// list, and only this module knows about the nodes that write nothing, which are groups, fragments
+// and slots.
 
 import ./nodes { Element, Node }
 import ./problems { Landmark, Problem, Reason, Step }
@@ -17,8 +18,20 @@ internal type Whole = page | part
 internal type Content = top | element(read Element) | text(Str)
 
 // An element or a text. Its descendants are the items after it, up to `end`, and `depth`
-// counts the elements around it.
-internal data Item { content: Content, parent: Size, end: Size, depth: Size, waypoint: Size? }
+// counts the elements around it. `scope` says whose ids it uses.
+internal data Item {
+  content: Content,
+  parent: Size,
+  end: Size,
+  depth: Size,
+  scope: Size,
+  waypoint: Size?,
+}
+
+// The page, or one copy of a fragment. `caller` is the scope in which that copy was placed.
+data Scope { fragment: Str, number: Int, caller: Size }
+
+internal const page_scope = 0
 
 // One step of a path. Its number is only worked out if there's a problem to report.
 data Waypoint { landmark: Landmark, up: Size? }
@@ -27,19 +40,23 @@ data Waypoint { landmark: Landmark, up: Size? }
 internal type Outline {
   internal readonly whole: Whole,
   internal readonly items: List<Item>,
-  waypoints: List<Waypoint>,
+  waypoints: List<Waypoint> = [],
+  scopes: List<Scope>,
+  copy_counts: Map<Text, Int> = Map(),
 }
 
 // Where the walk has got to.
-data Position { parent: Size, waypoint: Size?, element_depth: Size, node_depth: Size }
+data Position { parent: Size, scope: Size, waypoint: Size?, element_depth: Size, node_depth: Size }
 
 internal fn Outline.of(root: Node, whole: Whole) -> Outline fails Problem {
-  top = Item { content: :top, parent: 0, end: 1, depth: 0, waypoint: none }
-  var outline = Outline { whole, items: [top], waypoints: [] }
+  top = Item { content: :top, parent: 0, end: 1, depth: 0, scope: page_scope, waypoint: none }
+  page = Scope { fragment: "", number: 0, caller: page_scope }
+  var outline = Outline { whole, items: [top], scopes: [page] }
 
   // A part will be inside an `html` and a `body`.
   element_depth = if whole is :page { 0 } else { 2 }
-  outline.add(root, Position { parent: 0, waypoint: none, element_depth, node_depth: 0 })
+  start = Position { parent: 0, scope: page_scope, waypoint: none, element_depth, node_depth: 0 }
+  outline.add(root, start)
   outline.items[0].end = outline.items.size
   outline
 }
@@ -55,6 +72,16 @@ fn Outline.add(edit self, node: Node, outer: Position) fails Problem {
   match node.shape {
     :text(text) => _ = @add_item(:text(text), :text, outer)
     :group(nodes) => for child in nodes { @add(child, inner) }
+    :fragment(name, nodes) => {
+      inner.scope = @add_scope(name, outer.scope)
+      inner.waypoint = @add_waypoint(:fragment(name), outer)
+      for child in nodes { @add(child, inner) }
+    }
+    :slot(nodes) => {
+      inner.scope = @scopes[outer.scope].caller
+      inner.waypoint = @add_waypoint(:slot, outer)
+      for child in nodes { @add(child, inner) }
+    }
     :element(element) => {
       at = @add_item(:element(element), :element(element.tag), outer)
       if outer.element_depth >= max_element_depth {
@@ -73,20 +100,40 @@ fn Outline.add(edit self, node: Node, outer: Position) fails Problem {
 fn Outline.add_item(
   edit self,
   take content: Content,
-  landmark: Landmark,
+  take landmark: Landmark,
   position: Position,
 ) -> Size {
   at = @items.size
+  waypoint = @add_waypoint(landmark, position)
   @items.push(Item {
     content,
     parent: position.parent,
     end: at + 1,
     depth: position.element_depth,
-    waypoint: @waypoints.size,
+    scope: position.scope,
+    waypoint,
   })
 
-  @waypoints.push(Waypoint { landmark, up: position.waypoint })
   at
+}
+
+fn Outline.add_waypoint(edit self, take landmark: Landmark, position: Position) -> Size {
+  @waypoints.push(Waypoint { landmark, up: position.waypoint })
+  @waypoints.size - 1
+}
+
+fn Outline.add_scope(edit self, fragment: Str, caller: Size) -> Size {
+  from fragment
+
+  edit number = @copy_counts.get_or_insert(fragment, 0)
+  number += 1
+  @scopes.push(Scope { fragment, number, caller })
+  @scopes.size - 1
+}
+
+// Returns what goes before the ids of a fragment's copy, as in "card-2-".
+internal fn Outline.prefix(self, scope: Size) -> Text {
+  "{@scopes[scope].fragment}-{@scopes[scope].number}-"
 }
 
 // Returns none for a text, and for the top.

@@ -8,7 +8,7 @@ pub data Problem { path: List<Step>, reason: Reason }
 // `number` counts from 1, among the siblings that have the same landmark.
 pub data Step { landmark: Landmark, number: Int }
 
-pub type Landmark = element(Tag) | text
+pub type Landmark = element(Tag) | text | fragment(name: Text) | slot
 
 pub type Reason =
   | not_a_page
@@ -22,9 +22,11 @@ pub type Reason =
   | repeated_attribute(name: Text)
   | needs_code(name: Text)
   | unsafe_address(name: Text)
+  | invalid_id(Text)
+  | repeated_id(Text)
   | too_deep(limit: Int)
 
-// Returns the path as in "html > body > p[2] > table", where a number 1 is left out.
+// Returns the path as in "html > body > card()[2] > p > table", where a number 1 is left out.
 pub fn Problem.path_text(self) -> Text { @path.map(step => step_text(step)).join(" > ") }
 
 pub Problem is Shown {
@@ -37,6 +39,8 @@ fn step_text(step: Step) -> Text {
   name: Text = match step.landmark {
     :element(tag) => tag.name
     :text => "#text"
+    :fragment(called) => "{called}()"
+    :slot => "#slot"
   }
 
   if step.number == 1 { name } else { "{name}[{step.number}]" }
@@ -55,6 +59,8 @@ fn explain(reason: Reason) -> Text {
     :repeated_attribute(name) => "the attribute {name} is given twice"
     :needs_code(name) => "the attribute {name} takes only code, given by `trusted`"
     :unsafe_address(name) => "the address in {name} isn't safe"
+    :invalid_id(id) => "\"{id}\" isn't a valid id"
+    :repeated_id(id) => "the id \"{id}\" is already in use"
     :too_deep(limit) => "this is nested more than {limit} levels deep"
   }
 }

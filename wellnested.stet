@@ -6,6 +6,7 @@ pub module
 import ./addresses
 import ./attributes { check_attributes }
 import ./code
+import ./ids { Ids }
 import ./names
 import ./nesting { check_nesting }
 import ./nodes { Element }
@@ -51,6 +52,16 @@ pub fn text(take content: Text) -> Node { Node { shape: :text(content) } }
 // Several nodes that stand where one is expected. An empty group writes nothing.
 pub fn group(take children: List<Node>) -> Node { Node { shape: :group(children) } }
 
+// A reusable piece with ids of its own. Wherever it's placed, and however often, each copy's ids
+// are written with the fragment's name and the copy's number, as in "card-2-title".
+pub fn fragment(take name: Text, take children: List<Node>) -> Node {
+  Node { shape: :fragment(name, children) }
+}
+
+// Nodes that a fragment was given by its caller. Their ids stay the caller's, so they can't clash
+// with the fragment's own.
+pub fn slot(take children: List<Node>) -> Node { Node { shape: :slot(children) } }
+
 // An attribute whose value may come from anywhere. It's escaped when it's written.
 pub fn attribute(take name: AttributeName, take value: Text) -> Attribute {
   Attribute { name, value }
@@ -63,6 +74,9 @@ pub fn flag(take name: AttributeName, is_on: Bool = true) -> Attribute {
 
 // Classes, separated by whitespace. An element's class lists are merged into one.
 pub fn class(take classes: Text) -> Attribute { attribute("class", classes) }
+
+// An id, which has to be unique in its fragment, or on the page if it's in none.
+pub fn id(take name: Text) -> Attribute { attribute("id", name) }
 
 // An attribute that outside text mustn't fill: an event handler, a `srcdoc`, the address of a
 // script on another site, or a link whose scheme isn't http, https, mailto, tel or sms.
@@ -85,5 +99,5 @@ fn render(root: Node, whole: Whole) -> Text fails Problem {
   check_nesting(outline)
   check_order(outline)
   check_attributes(outline)
-  writer.write(outline)
+  writer.write(outline, Ids.assign(outline))
 }

@@ -1,0 +1,55 @@
+// Gives each element that has an id one that's unique on the page.
+//
+// The id that a caller gives is a *name*. It belongs to a scope, which is the page or one copy of a
+// fragment. The page's names are written as they are, and a copy's get a prefix.
+
+import ./outline { Outline, page_scope }
+import ./problems { Problem }
+
+// Elements are identified by their positions in the outline.
+internal type Ids {
+  internal readonly by_element: Map<Size, Text> = Map(),
+  by_id: Map<Text, Size> = Map(),
+  internal readonly by_name: Map<(Size, Text), Size> = Map(),
+}
+
+internal fn Ids.assign(outline: Outline) -> Ids fails Problem {
+  var ids = Ids {}
+
+  // The ids that have to be written as they are go first, so that the others can avoid them.
+  for at in 0..outline.items.size { ids.define(outline, at, :fixed) }
+  for at in 0..outline.items.size { ids.define(outline, at, :prefixed) }
+  ids
+}
+
+type Kind = fixed | prefixed
+
+// Records the id of the item at `at`, if it has one of this kind.
+fn Ids.define(edit self, outline: Outline, at: Size, kind: Kind) fails Problem {
+  item = outline.items[at]
+  :element(element) = item.content else return
+  given = element.attributes.first_where(attribute => attribute.name.role is :id) else return
+  name = given.value
+  is_fixed = given.is_on_page or item.scope == page_scope
+  if is_fixed != (kind is :fixed) { return }
+
+  id = if is_fixed { name } else { @unused(outline.prefix(item.scope) + name) }
+  if name.is_empty() or not is_valid(id) { fail outline.problem(at, :invalid_id(id)) }
+  if @by_id.has(id) or @by_name.has((item.scope, name)) {
+    fail outline.problem(at, :repeated_id(name))
+  }
+
+  @by_element[at] = id
+  @by_id[id] = at
+  @by_name[(item.scope, name)] = at
+  if is_fixed { @by_name[(page_scope, name)] = at }
+}
+
+// A prefixed id can be spelled like one of the page's, or like another fragment's.
+fn Ids.unused(self, take id: Text) -> Text {
+  while @by_id.has(id) { id.push('_') }
+  id
+}
+
+// Whitespace would split an id in a list of references, and a NUL can't be written.
+fn is_valid(id: Str) -> Bool { id.bytes.all(c => c > ' ') }
