@@ -23,7 +23,7 @@ fn refusal(tag: Tag, attribute: Attribute, earlier: [Attribute]) -> Reason? {
   if not name.suits(tag) { return :attribute_not_allowed(name.text) }
 
   // A browser would silently keep only the first.
-  if not is_list(name) and earlier.any(other => other.name.text == name.text) {
+  if not is_list(tag, name) and earlier.any(other => other.name.text == name.text) {
     return :repeated_attribute(name.text)
   }
 
@@ -44,7 +44,10 @@ table is_safe_address(tag: Tag, address: Str) -> Bool {
 }
 
 // Whether an element may be given this attribute several times, to have the words merged.
-internal fn is_list(name: AttributeName) -> Bool { name.role is :classes }
+internal fn is_list(tag: Tag, name: AttributeName) -> Bool {
+  if tag is :label and name.text == "for" { return false }
+  name.role is :classes | :references
+}
 
 // Returns each word once, in the order in which they first appear.
 internal fn merge(words: [Str]) -> List<Str> {

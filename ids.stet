@@ -8,9 +8,9 @@ import ./problems { Problem }
 
 // Elements are identified by their positions in the outline.
 internal type Ids {
-  internal readonly by_element: Map<Size, Text> = Map(),
+  by_element: Map<Size, Text> = Map(),
   by_id: Map<Text, Size> = Map(),
-  internal readonly by_name: Map<(Size, Text), Size> = Map(),
+  by_name: Map<(Size, Text), Size> = Map(),
 }
 
 internal fn Ids.assign(outline: Outline) -> Ids fails Problem {
@@ -20,6 +20,14 @@ internal fn Ids.assign(outline: Outline) -> Ids fails Problem {
   for at in 0..outline.items.size { ids.define(outline, at, :fixed) }
   for at in 0..outline.items.size { ids.define(outline, at, :prefixed) }
   ids
+}
+
+// Returns the position of the element that has this name in this scope.
+internal fn Ids.find(self, scope: Size, name: Str) -> Size? { @by_name.get((scope, name)) }
+
+// Returns the id to write for an element that was given one.
+internal fn Ids.of(self, at: Size) -> Str {
+  @by_element.get(at) else panic("every element that was given an id has been assigned one")
 }
 
 type Kind = fixed | prefixed

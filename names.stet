@@ -11,7 +11,7 @@ pub type AttributeName {
 }
 
 // What a browser does with an attribute's value.
-internal type Role = plain | classes | id | address | code
+internal type Role = plain | classes | id | reference | references | map_reference | address | code
 
 pub AttributeName is FromLiteral<()> {
   fn plan(pieces: [Str], _known: [()?]) -> (Str, Role, Bool) fails Refused {
@@ -33,11 +33,16 @@ internal fn AttributeName.suits(self, tag: Tag) -> Bool {
 }
 
 table role_of(name: Str) -> Role {
-  "class"  => :classes
-  "id"     => :id
+  "class"     => :classes
+  "id"        => :id
+  "form" or "list" or "popovertarget" or "commandfor" or "aria-activedescendant" => :reference
+  "for" or "headers" or "itemref" or "aria-controls" or "aria-describedby" => :references
+  "aria-details" or "aria-errormessage" or "aria-flowto" or "aria-labelledby" => :references
+  "aria-owns" => :references
+  "usemap"    => :map_reference
   "href" or "src" or "action" or "formaction" or "cite" or "poster" or "data" => :address
-  "srcdoc" => :code
-  else     => if is_event_handler(name) { :code } else { :plain }
+  "srcdoc"    => :code
+  else        => if is_event_handler(name) { :code } else { :plain }
 }
 
 fn is_event_handler(name: Str) -> Bool { name.strip_prefix("on") is some(event) and is_word(event) }
@@ -61,16 +66,17 @@ fn lists(names: Str, name: Str) -> Bool { names.words().has(name) }
 
 const global_attributes = """
   accesskey autocapitalize autocorrect autofocus class contenteditable dir draggable enterkeyhint
-  hidden id inert inputmode is itemid itemprop itemscope itemtype lang nonce popover role slot
-  spellcheck style tabindex title translate writingsuggestions
+  hidden id inert inputmode is itemid itemprop itemref itemscope itemtype lang nonce popover role
+  slot spellcheck style tabindex title translate writingsuggestions
   """
 
 const aria_attributes = """
-  atomic autocomplete braillelabel brailleroledescription busy checked colcount colindex
-  colindextext colspan current description disabled expanded haspopup hidden invalid keyshortcuts
-  label level live modal multiline multiselectable orientation placeholder posinset pressed readonly
-  relevant required roledescription rowcount rowindex rowindextext rowspan selected setsize sort
-  valuemax valuemin valuenow valuetext
+  activedescendant atomic autocomplete braillelabel brailleroledescription busy checked colcount
+  colindex colindextext colspan controls current describedby description details disabled
+  errormessage expanded flowto haspopup hidden invalid keyshortcuts label labelledby level live
+  modal multiline multiselectable orientation owns placeholder posinset pressed readonly relevant
+  required roledescription rowcount rowindex rowindextext rowspan selected setsize sort valuemax
+  valuemin valuenow valuetext
   """
 
 table own_attributes(tag: Tag) -> Str {
@@ -87,27 +93,29 @@ table own_attributes(tag: Tag) -> Str {
   :details          => "name open"
   :dialog           => "open closedby"
   :embed            => "src type width height"
-  :fieldset         => "disabled name"
+  :fieldset         => "disabled form name"
   :form             => "accept-charset action autocomplete enctype method name novalidate rel target"
   :iframe           => "src srcdoc name sandbox allow allowfullscreen width height referrerpolicy loading"
   :img              => image_attributes
   :input            => input_attributes
+  :label            => "for"
   :link             => link_attributes
-  :map or :output   => "name"
+  :map              => "name"
   :meta             => "name http-equiv content charset media property"
   :meter            => "value min max low high optimum"
-  :object           => "data type name width height"
+  :object           => "data type name form width height"
   :ol               => "reversed start type"
   :optgroup         => "disabled label"
   :option           => "disabled label selected value"
+  :output           => "for form name"
   :progress         => "value max"
   :script           => script_attributes
-  :select           => "autocomplete disabled multiple name required size"
+  :select           => "autocomplete disabled form multiple name required size"
   :source           => "type media src srcset sizes width height"
   :style            => "media blocking"
-  :td               => "colspan rowspan"
+  :td               => "colspan rowspan headers"
   :textarea         => textarea_attributes
-  :th               => "colspan rowspan scope abbr"
+  :th               => "colspan rowspan headers scope abbr"
   :time             => "datetime"
   :track            => "default kind label src srclang"
   :video            => "src crossorigin poster preload autoplay playsinline loop muted controls width height"
@@ -115,18 +123,20 @@ table own_attributes(tag: Tag) -> Str {
 }
 
 const button_attributes = """
-  command disabled formaction formenctype formmethod formnovalidate formtarget name
-  popovertargetaction type value
+  command commandfor disabled form formaction formenctype formmethod formnovalidate formtarget name
+  popovertarget popovertargetaction type value
   """
 
 const image_attributes = """
-  alt src srcset sizes crossorigin ismap width height referrerpolicy decoding loading fetchpriority
+  alt crossorigin decoding fetchpriority height ismap loading referrerpolicy sizes src srcset usemap
+  width
   """
 
 const input_attributes = """
-  type name value accept alpha alt autocomplete capture checked colorspace dirname disabled
-  formaction formenctype formmethod formnovalidate formtarget height max maxlength min minlength
-  multiple pattern placeholder popovertargetaction readonly required size src step width
+  accept alpha alt autocomplete capture checked colorspace dirname disabled form formaction
+  formenctype formmethod formnovalidate formtarget height list max maxlength min minlength multiple
+  name pattern placeholder popovertarget popovertargetaction readonly required size src step type
+  value width
   """
 
 const link_attributes = """
@@ -139,6 +149,6 @@ const script_attributes = """
   """
 
 const textarea_attributes = """
-  autocomplete cols dirname disabled maxlength minlength name placeholder readonly required rows
-  wrap
+  autocomplete cols dirname disabled form maxlength minlength name placeholder readonly required
+  rows wrap
   """

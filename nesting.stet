@@ -81,6 +81,7 @@ fn is_interactive(element: Element) -> Bool {
   element.has("tabindex") or match element.tag {
     :a | :button | :details | :embed | :iframe | :label | :select | :textarea => true
     :audio | :video => element.has("controls")
+    :img => element.has("usemap")
     :input => not element.is_hidden_input()
     else => false
   }

@@ -32,7 +32,8 @@ pub type Attribute {
   internal is_on_page: Bool = false,
 }
 
-// Makes an id one of the page's own, even in a fragment, so that it's written as it is.
+// Makes an id one of the page's own, even in a fragment, so that it's written as it is. On a
+// reference, such as `form` or an `href` of "#top", it says that one of the page's ids is meant.
 pub fn Attribute.on_page(take self) -> Attribute { Attribute { ..self, is_on_page: true } }
 
 internal fn Node.of(take element: Element) -> Node {

@@ -24,6 +24,11 @@ pub type Reason =
   | unsafe_address(name: Text)
   | invalid_id(Text)
   | repeated_id(Text)
+  | unknown_id(Text)
+  | wrong_target(attribute: Text, id: Text)
+  | label_leaves_fragment
+  | label_without_field
+  | not_the_labels_field
   | too_deep(limit: Int)
 
 // Returns the path as in "html > body > card()[2] > p > table", where a number 1 is left out.
@@ -61,6 +66,13 @@ fn explain(reason: Reason) -> Text {
     :unsafe_address(name) => "the address in {name} isn't safe"
     :invalid_id(id) => "\"{id}\" isn't a valid id"
     :repeated_id(id) => "the id \"{id}\" is already in use"
+    :unknown_id(id) => "no id \"{id}\" is in scope here"
+    :wrong_target(name, id) => {
+      "the attribute {name} can't refer to \"{id}\", which is the wrong kind of element"
+    }
+    :label_leaves_fragment => "a label's field has to be in its own fragment"
+    :label_without_field => "this label neither names a field nor holds one"
+    :not_the_labels_field => "the label around this is for another field"
     :too_deep(limit) => "this is nested more than {limit} levels deep"
   }
 }

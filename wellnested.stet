@@ -13,6 +13,7 @@ import ./nodes { Element }
 import ./order { check_order }
 import ./outline { Outline, Whole }
 import ./problems
+import ./references
 import ./tags
 import ./writer
 
@@ -62,7 +63,9 @@ pub fn fragment(take name: Text, take children: List<Node>) -> Node {
 // with the fragment's own.
 pub fn slot(take children: List<Node>) -> Node { Node { shape: :slot(children) } }
 
-// An attribute whose value may come from anywhere. It's escaped when it's written.
+// An attribute whose value may come from anywhere. It's escaped when it's written. One that refers
+// to ids, such as `for`, `aria-describedby` or an `href` that begins with #, means the ids of its
+// own fragment, and is rewritten along with them.
 pub fn attribute(take name: AttributeName, take value: Text) -> Attribute {
   Attribute { name, value }
 }
@@ -85,8 +88,11 @@ pub fn trusted(take name: AttributeName, value: Code) -> Attribute {
 }
 
 // Whether an address will be accepted as a link's `href`. Ask this of one that a visitor gave,
-// since one bad link has the whole page refused.
-pub fn is_safe_link(address: Str) -> Bool { addresses.has_safe_scheme(address) }
+// since one bad link has the whole page refused. An address that begins with # isn't safe, as it
+// has to name an id.
+pub fn is_safe_link(address: Str) -> Bool {
+  addresses.has_safe_scheme(address) and not addresses.as_read(address).starts_with("#")
+}
 
 // Returns a whole document, with its doctype. `root` has to come to one `html` element.
 pub fn render_page(root: Node) -> Text fails Problem { render(root, :page) }
@@ -99,5 +105,6 @@ fn render(root: Node, whole: Whole) -> Text fails Problem {
   check_nesting(outline)
   check_order(outline)
   check_attributes(outline)
-  writer.write(outline, Ids.assign(outline))
+  rewrites = references.resolve(outline, Ids.assign(outline))
+  writer.write(outline, rewrites)
 }

@@ -2,15 +2,15 @@
 
 import ./attributes { is_list, merge }
 import ./escape { add_escaped }
-import ./ids { Ids }
 import ./nodes { Attribute, Element }
 import ./outline { Outline }
+import ./references { Rewrites }
 
-type Writer { outline: read Outline, ids: read Ids, out: Text }
+type Writer { outline: read Outline, rewrites: read Rewrites, out: Text }
 
-internal fn write(outline: Outline, ids: Ids) -> Text {
+internal fn write(outline: Outline, rewrites: Rewrites) -> Text {
   out: Text = if outline.whole is :page { "<!doctype html>" } else { "" }
-  var writer = Writer { outline, ids, out }
+  var writer = Writer { outline, rewrites, out }
   writer.write_item(0)
   writer.out
 }
@@ -25,7 +25,7 @@ fn Writer.write_item(edit self, at: Size) {
 
 fn Writer.write_element(edit self, at: Size, element: Element) {
   @out.add("<{element.tag.name}")
-  @write_attributes(at, element.attributes)
+  @write_attributes(at, element)
   @out.push('>')
   if element.tag.holds is :void { return }
 
@@ -40,25 +40,22 @@ fn Writer.write_children(edit self, parent: Size) {
   for child in @outline.children(parent) { @write_item(child) }
 }
 
-fn Writer.write_attributes(edit self, at: Size, attributes: [Attribute]) {
-  for index, attribute in attributes {
+fn Writer.write_attributes(edit self, at: Size, element: Element) {
+  for index, attribute in element.attributes {
     name = attribute.name.text
-    if not is_list(attribute.name) {
-      write_attribute(edit @out, name, value_of(@ids, at, attribute))
-    } else if not attributes[..index].any(earlier => earlier.name.text == name) {
+    if not is_list(element.tag, attribute.name) {
+      write_attribute(edit @out, name, @rewrites.get((at, index)) else attribute.value)
+    } else if not element.attributes[..index].any(earlier => earlier.name.text == name) {
       var words = List<Str>()
-      for other in attributes[index..] {
-        if other.name.text == name { words.append(other.value.words().list()) }
+      for other_index, other in element.attributes {
+        if other.name.text != name { continue }
+        value: Str = @rewrites.get((at, other_index)) else other.value
+        for word in value.words() { words.push(word) }
       }
 
       if not words.is_empty() { write_attribute(edit @out, name, merge(words).join(" ")) }
     }
   }
-}
-
-fn value_of(ids: Ids, at: Size, attribute: Attribute) -> Str {
-  if attribute.name.role is not :id { return attribute.value }
-  ids.by_element.get(at) else panic("every element with an id was assigned one")
 }
 
 fn write_attribute(edit out: Text, name: Str, value: Str) {

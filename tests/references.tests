@@ -1,0 +1,148 @@
+import html
+import wellnested {
+  Node, attribute, element, flag, fragment, group, id, is_safe_link, render_part, slot, text,
+}
+import ./helpers { el, is_accepted, outcome }
+
+fn label(name: Str, take children: List<Node> = []) -> Node {
+  element(:label, [attribute("for", name)], children)
+}
+
+fn input(name: Str) -> Node { element(:input, [id(name)]) }
+
+fn link(address: Str) -> Node { element(:a, [attribute("href", address)]) }
+
+test "each label points to the field in its own copy" {
+  field = fragment("f", [label("x"), input("x")])
+  expect outcome(group([field, input("x"), field]))
+    == `<label for="f-1-x"></label><input id="f-1-x"><input id="x"><label for="f-2-x"></label><input id="f-2-x">`
+}
+
+test "a label can't reach out of its copy, or into another" {
+  expect outcome(group([input("x"), fragment("f", [label("x")])]))
+    == `f() > label: no id "x" is in scope here`
+  expect not is_accepted(group([label("x"), fragment("f", [input("x")])]))
+  expect not is_accepted(group([label("f-1-x"), fragment("f", [input("x")])]))
+  reaching = element(:label, [attribute("for", "x").on_page()])
+  expect outcome(group([input("x"), fragment("f", [reaching])]))
+    == "f() > label: a label's field has to be in its own fragment"
+}
+
+test "a label finds a field that was passed through another fragment's slot" {
+  boxed = fragment("box", [input("x"), slot([input("x")])])
+  expect outcome(fragment("f", [label("x"), boxed]))
+    == `<label for="f-1-x"></label><input id="box-1-x"><input id="f-1-x">`
+}
+
+test "a label has exactly one field" {
+  expect is_accepted(el(:label, [text("Name"), el(:b, [el(:input)])]))
+  expect is_accepted(label("x", [input("x")]))
+  expect outcome(el(:label)) == "label: this label neither names a field nor holds one"
+  expect outcome(el(:label, [el(:input), el(:input)]))
+    == "label > input[2]: the label around this is for another field"
+  expect not is_accepted(group([label("x", [input("y")]), input("x")]))
+  expect outcome(group([label("x"), element(:p, [id("x")])]))
+    == `label: the attribute for can't refer to "x", which is the wrong kind of element`
+  expect not is_accepted(group([
+    label("x"),
+    element(:input, [id("x"), attribute("type", "hidden")]),
+  ]))
+  expect not is_accepted(group([label("x y"), input("x"), input("y")]))
+}
+
+test "lists of references are rewritten and merged, and can include the page's ids" {
+  described = element(:input, [
+    attribute("aria-describedby", "a b"),
+    attribute("aria-describedby", "a").on_page(),
+  ])
+  expect outcome(group([fragment("f", [described, input("a"), input("b")]), input("a")]))
+    .starts_with(`<input aria-describedby="f-1-a f-1-b a">`)
+  expect outcome(fragment("f", [
+    element(:output, [attribute("for", "a b")]),
+    input("a"),
+    input("b"),
+  ])).starts_with(`<output for="f-1-a f-1-b">`)
+}
+
+test "a reference needs a target of the right kind" {
+  given = each(attribute("list", "x"), attribute("form", "x"), attribute("popovertarget", "x"))
+  expect outcome(element(:input, [given])) == `input: no id "x" is in scope here`
+  expect not is_accepted(group([element(:input, [given]), element(:p, [id("x")])]))
+  targets = [
+    element(:datalist, [id("x")]),
+    element(:form, [id("x")]),
+    element(:p, [id("x"), flag("popover")]),
+  ]
+  expect targets.count(target => is_accepted(group([element(:input, [given]), target]))) == 1
+}
+
+test "a link within the page is a reference" {
+  expect outcome(fragment("f", [link(" #é%"), input("é%")]))
+    == `<a href="#f-1-%C3%A9%25"></a><input id="f-1-é%">`
+  expect outcome(link("#x")) == `a: no id "x" is in scope here` and not is_safe_link(" #x")
+  expect outcome(fragment("f", [link("#"), link("#top"), link("/a#x")]))
+    == `<a href="#"></a><a href="#top"></a><a href="/a#x"></a>`
+  expect outcome(fragment("f", [link("#top"), input("top")])).starts_with(`<a href="#f-1-top">`)
+}
+
+test "an image finds its map, and then can't be in a link" {
+  image = element(:img, [attribute("usemap", "#m")])
+  expect outcome(fragment("f", [image, element(:map, [id("m")])]))
+    == `<img usemap="#f-1-m"><map id="f-1-m"></map>`
+  expect not is_accepted(group([el(:a, [image]), element(:map, [id("m")])]))
+}
+
+// These spellings are chosen so that generated ids often collide with each other and the page's.
+table Spelling | text: Str {
+  plain        | "a"
+  numbered     | "a-1"
+  suffix       | "1-a"
+  whole        | "a-1-a"
+  bumped       | "a-1-a_"
+}
+
+type Piece = field(Spelling) | boxed(Spelling, List<Piece>) | slotted(Spelling, List<Piece>)
+
+// Gives each label and its field the same serial number. `used` has the names in this scope.
+fn build(pieces: [Piece], edit used: Set<Spelling>, edit serial: Int) -> List<Node> {
+  var nodes = List<Node>()
+  for piece in pieces {
+    match piece {
+      :field(name) => if not used.has(name) {
+        used.add(name)
+        serial += 1
+        mark = attribute("data-serial", "{serial}")
+        nodes.insert(0, element(:label, [attribute("for", name.text), mark]))
+        nodes.push(element(:input, [id(name.text), mark]))
+      }
+      :boxed(name, inner) => {
+        var own = Set<Spelling>()
+        nodes.push(fragment(name.text, build(inner, edit own, edit serial)))
+      }
+      :slotted(name, inner) => {
+        nodes.push(fragment(name.text, [input("a"), slot(build(inner, edit used, edit serial))]))
+      }
+    }
+  }
+
+  nodes
+}
+
+test "in the HTML, ids are unique and each label leads to its own field" (pieces: List<Piece>) {
+  var used = Set<Spelling>(), serial = 0
+  source = render_part(group(build(pieces, edit used, edit serial)))
+
+  var fields = Map<Text, Text>(), labels = List<(Text, Text)>()
+  for token in html.tokens(source) {
+    :start(tag) = token else continue
+    mark: Text = tag.get("data-serial") else "none"
+    if tag.get("for") is some(wanted) { labels.push((wanted, mark)) }
+    if tag.get("id") is some(given) {
+      expect not fields.has(given)
+      fields[given] = mark
+    }
+  }
+
+  expect labels.size == serial
+  for (wanted, mark) in labels { expect fields.get(wanted) == mark }
+}
