@@ -21,6 +21,7 @@ internal data Element {
   attributes: List<Attribute> = [],
   children: List<Node> = [],
   code: Code? = none,
+  keeps_whitespace: Bool = false,
 }
 
 // A flag that's off isn't present, and `Node.of` drops it. A trusted value came from a Code.
@@ -61,6 +62,14 @@ pub fn Node.with_class(take self, classes: Str) -> Node {
     value: classes,
   }))
 
+  self
+}
+
+// Keeps indenting out of an element, or out of each outermost element of anything else, and stops
+// it from counting as a block. Use it where a style sheet makes a block inline, hidden or
+// preformatted.
+pub fn Node.unindented(take self) -> Node {
+  @edit_outermost((edit element) => element.keeps_whitespace = true)
   self
 }
 

@@ -12,8 +12,12 @@ const max_element_depth = 512
 // This counts every kind of node, and keeps the walk within the stack.
 const max_node_depth = 4096
 
-// A page is one `html` element, and a part is whatever a `body` may hold.
-internal type Whole = page | part
+// A page is one `html` element, and a part is whatever a `body` may hold. `depth` counts the
+// elements that are taken to be around it, which for a part are an `html` and a `body`.
+internal table Whole | depth: Size {
+  page               | 0
+  part               | 2
+}
 
 internal type Content = top | element(read Element) | text(Str)
 
@@ -53,9 +57,14 @@ internal fn Outline.of(root: Node, whole: Whole) -> Outline fails Problem {
   page = Scope { fragment: "", number: 0, caller: page_scope }
   var outline = Outline { whole, items: [top], scopes: [page] }
 
-  // A part will be inside an `html` and a `body`.
-  element_depth = if whole is :page { 0 } else { 2 }
-  start = Position { parent: 0, scope: page_scope, waypoint: none, element_depth, node_depth: 0 }
+  start = Position {
+    parent: 0,
+    scope: page_scope,
+    waypoint: none,
+    element_depth: whole.depth,
+    node_depth: 0,
+  }
+
   outline.add(root, start)
   outline.items[0].end = outline.items.size
   outline

@@ -7,6 +7,7 @@ import ./addresses
 import ./attributes { check_attributes }
 import ./code
 import ./ids { Ids }
+import ./indenting
 import ./names
 import ./nesting { check_nesting }
 import ./nodes { Element }
@@ -24,6 +25,7 @@ pub type Code = code.Code
 pub type Tag = tags.Tag
 pub type Category = tags.Category
 pub type Contents = tags.Contents
+pub type Layout = indenting.Layout
 pub type Problem = problems.Problem
 pub type Step = problems.Step
 pub type Landmark = problems.Landmark
@@ -95,16 +97,20 @@ pub fn is_safe_link(address: Str) -> Bool {
 }
 
 // Returns a whole document, with its doctype. `root` has to come to one `html` element.
-pub fn render_page(root: Node) -> Text fails Problem { render(root, :page) }
+pub fn render_page(root: Node, layout: Layout = :compact) -> Text fails Problem {
+  render(root, :page, layout)
+}
 
 // Returns markup that's fit to be the contents of a `body`.
-pub fn render_part(root: Node) -> Text fails Problem { render(root, :part) }
+pub fn render_part(root: Node, layout: Layout = :compact) -> Text fails Problem {
+  render(root, :part, layout)
+}
 
-fn render(root: Node, whole: Whole) -> Text fails Problem {
+fn render(root: Node, whole: Whole, layout: Layout) -> Text fails Problem {
   outline = Outline.of(root, whole)
   check_nesting(outline)
   check_order(outline)
   check_attributes(outline)
   rewrites = references.resolve(outline, Ids.assign(outline))
-  writer.write(outline, rewrites)
+  writer.write(outline, rewrites, layout)
 }

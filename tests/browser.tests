@@ -71,8 +71,8 @@ fn keeps_in_body(open: [Text], current: Str, name: Str) -> Bool {
 }
 
 fn keeps_text(open: [Text], text: Str) -> Bool {
-  current = open.last() else return false
   if text.is_blank() { return true }
+  current = open.last() else return false
   if current == "noscript" and open.has("head") { return false }
   current is not "html" | "head" | "table" | "colgroup" | "thead" | "tbody" | "tfoot" | "tr"
 }
