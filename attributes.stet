@@ -51,6 +51,12 @@ internal fn is_list(tag: Tag, name: AttributeName) -> Bool {
 
 // Returns each word once, in the order in which they first appear.
 internal fn merge(words: [Str]) -> List<Str> {
+  claim every word in words { result.has(word) }
+  claim every word in result { words.has(word) }
+  claim every i in 0..result.size {
+    every j in 0..i { result[i] != result[j] }
+  }
+
   var seen = Set<Str>(), merged = List<Str>()
   for word in words {
     if seen.has(word) { continue }

@@ -12,8 +12,30 @@ internal type Ids {
   by_id: Map<Text, Size> = Map(),
   by_name: Map<(Size, Text), Size> = Map(),
 }
+  claim every at, id in @by_element { @by_id.get(id) == at }
+  claim every _, at in @by_name { @by_element.has(at) }
+
+// No two elements have the same id.
+pub proof fn ids_are_unique(ids: Ids, first: Size, second: Size) {
+  require first != second, ids.by_element.has(first), ids.by_element.has(second)
+
+  claim ids.of(first) != ids.of(second)
+}
+
+// Each name leads to an element that was given that name, in the scope that it's listed under. The
+// page's scope also has what fragments added to it.
+internal spec fn Ids.is_sound(self, outline: Outline) -> Bool {
+  every key, at in @by_name {
+    at < outline.items.size
+      and (key.0 == page_scope or outline.items[at].scope == key.0)
+      and outline.items[at].content is :element(element)
+      and element.get("id") == key.1
+  }
+}
 
 internal fn Ids.assign(outline: Outline) -> Ids fails Problem {
+  claim if succeeds { result.is_sound(outline) }
+
   var ids = Ids {}
 
   // The ids that have to be written as they are go first, so that the others can avoid them.
@@ -34,9 +56,11 @@ type Kind = fixed | prefixed
 
 // Records the id of the item at `at`, if it has one of this kind.
 fn Ids.define(edit self, outline: Outline, at: Size, kind: Kind) fails Problem {
+  claim if (old self).is_sound(outline) { @is_sound(outline) }
+
   item = outline.items[at]
   :element(element) = item.content else return
-  given = element.attributes.first_where(attribute => attribute.name.role is :id) else return
+  given = element.attributes.first_where(attribute => attribute.name.text == "id") else return
   name = given.value
   is_fixed = given.is_on_page or item.scope == page_scope
   if is_fixed != (kind is :fixed) { return }

@@ -6,21 +6,56 @@ import ./outline { Outline }
 import ./problems { Problem, Reason }
 import ./tags { Category, Contents, Tag, excludes, names_part }
 
-internal fn check_nesting(outline: Outline) fails Problem {
-  var ancestors: List<Tag> = if outline.whole is :page { [] } else { [:html, :body] }
-  for at, item in outline.items {
-    match item.content {
-      :top => {}
-      :text(_) => {
-        ancestors.truncate(item.depth)
-        if text_refusal(ancestors) is some(reason) { fail outline.problem(at, reason) }
-      }
-      :element(element) => {
-        ancestors.truncate(item.depth)
-        if element_refusal(ancestors, element) is some(reason) { fail outline.problem(at, reason) }
-        ancestors.push(element.tag)
+// The elements that are open at some point of a page, outermost first. The claims don't use the
+// tables. They name the nestings that a browser is best known for rearranging.
+type OpenElements { tags: List<Tag> }
+  claim every i in 0..@tags.size {
+    every j in i + 1..@tags.size {
+      if @tags[i] is :a | :button | :form | :label { @tags[j] != @tags[i] }
+    }
+  }
+
+  claim every i in 0..@tags.size {
+    every j in i + 1..@tags.size {
+      if @tags[i] is :p {
+        not ends_paragraph(@tags[j]) and (@tags[j] is not :hr or @tags[j - 1] is :select)
       }
     }
+  }
+
+// The start tags at which a browser closes an open paragraph or cell, or which it ignores there.
+// An `hr` isn't listed, as it may be in a `select`.
+spec fn ends_paragraph(tag: Tag) -> Bool {
+  tag is :address | :article | :aside | :blockquote | :details | :dialog | :div | :dl | :fieldset
+    | :figcaption | :figure | :footer | :form | :header | :hgroup | :main | :menu | :nav | :ol | :p
+    | :pre | :search | :section | :summary | :table | :ul | :h1 | :h2 | :h3 | :h4 | :h5 | :h6 | :li
+    | :dd | :dt | :legend | :html | :head | :body | :caption | :col | :colgroup | :thead | :tbody
+    | :tfoot | :tr | :td | :th
+}
+
+// Opens an element, or returns why it can't go here.
+fn OpenElements.open(edit self, element: Element) -> Reason? {
+  claim @tags == if result is none { old @tags + [element.tag] } else { old @tags }
+
+  if element_refusal(@tags, element) is some(reason) { return reason }
+  @tags.push(element.tag)
+  none
+}
+
+fn OpenElements.close_to(edit self, depth: Size) { @tags.truncate(depth) }
+
+internal fn check_nesting(outline: Outline) fails Problem {
+  var around = OpenElements { tags: if outline.whole is :page { [] } else { [:html, :body] } }
+  for at, item in outline.items {
+    if item.content is :top { continue }
+    around.close_to(item.depth)
+    refusal = if item.content is :element(element) {
+      around.open(element)
+    } else {
+      text_refusal(around.tags)
+    }
+
+    if refusal is some(reason) { fail outline.problem(at, reason) }
   }
 }
 

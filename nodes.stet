@@ -73,6 +73,7 @@ pub fn Node.unindented(take self) -> Node {
   self
 }
 
+// allow(may-not-terminate): it only goes down through the groups, fragments and slots of a tree.
 fn Node.edit_outermost(edit self, change: fn(edit Element)) {
   match edit @shape {
     :element(element) => change(edit element)

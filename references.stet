@@ -62,6 +62,18 @@ fn scope_of(outline: Outline, at: Size, attribute: Attribute) -> Size {
 // Returns the position of the element that `name` means, in an attribute of the element at `at`.
 fn target(outline: Outline, ids: Ids, at: Size, attribute: Attribute, name: Str) -> Size
     fails Problem {
+  // What's found was given that name, and a label in a fragment finds a field in the same copy.
+  claim if succeeds and ids.is_sound(outline) {
+    outline.items[result].content is :element(found) and found.get("id") == name
+  }
+
+  claim if succeeds
+      and ids.is_sound(outline)
+      and outline.tag(at) is some(:label)
+      and attribute.name.text == "for" {
+    outline.items[at].scope == page_scope or outline.items[result].scope == outline.items[at].scope
+  }
+
   is_label_for = outline.tag(at) is some(:label) and attribute.name.text == "for"
   scope = scope_of(outline, at, attribute)
   if is_label_for and scope != outline.items[at].scope {

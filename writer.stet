@@ -16,6 +16,7 @@ internal fn write(outline: Outline, rewrites: Rewrites, layout: Layout) -> Text 
   writer.out
 }
 
+// allow(may-not-terminate): it follows the outline, whose depth was limited when it was made.
 fn Writer.write_item(edit self, at: Size) {
   match @outline.items[at].content {
     :top => @write_children(at)
