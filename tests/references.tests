@@ -146,3 +146,10 @@ test "in the HTML, ids are unique and each label leads to its own field" (pieces
   expect labels.size == serial
   for (wanted, mark) in labels { expect fields.get(wanted) == mark }
 }
+
+test "fifty thousand copies of a fragment each get their own id" {
+  field = fragment("f", [label("x"), input("x")])
+  source = render_part(group(List.filled(50_000, field)))
+  expect source.count("<label") == 50_000
+  expect source.ends_with(`<label for="f-50000-x"></label><input id="f-50000-x">`)
+}
