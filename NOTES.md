@@ -16,3 +16,34 @@
 4. A label points to the field in its own copy of a fragment, and no reference points at nothing.
 5. Indenting never adds whitespace within running text or preformatted content.
 6. Merging class lists loses no class, and repeats none.
+
+## Other rules that a user would notice
+- Only the first problem is reported. Depth is checked first, then nesting, the order of children,
+  attributes, ids and references.
+- In a path, `p[2]` is its parent's second `p`, `card()` is a fragment, and groups don't appear.
+- Elements nest at most 512 deep, counting `html` and `body`, since browsers flatten anything
+  deeper. Nodes of every kind nest at most 4,096 deep.
+- Text is refused where none may go, as in a `ul`, even if it's empty or blank.
+- `html` needs its `head` and `body`, `head` its `title`, `details` its `summary`, `picture` its
+  `img`, `hgroup` its heading, and a `dt` its `dd`. No attribute is required.
+- An attribute has to be one of its element's, or begin with `data-`. Any name that begins with `on`
+  is taken for an event handler. A flag is written as `required=""`.
+- Giving an attribute twice is refused, except that classes and lists of references are merged. A
+  list that comes to nothing is left out.
+- An address may be relative, or use http, https, mailto, tel or sms, and an `img` may have a
+  `data:image/` one. That of a `script` or a `base` has to stay on the site. `trusted` lifts these.
+- Code can't contain `</script`, `</style`, `</noscript` or `<!--`.
+- A NUL in text or a value is written as U+FFFD. A line feed at the start of a `pre` or a `textarea`
+  is doubled in both layouts, because a browser drops one.
+- An id can't be empty, or have a space or any character below it, and nor can the name of a
+  fragment that has ids. A generated id that's already taken gets `_` added until it's free.
+- Copies are numbered from 1 for each fragment name, in the order of the page. A `name` attribute is
+  never rewritten, so copies of a radio group need different names.
+- A reference is only looked for in its own copy, or with `on_page` among the page's ids. `form`,
+  `list`, `headers`, `usemap` and `popovertarget` have to lead to the right kind of element, and
+  `usemap` goes by the map's id. An `href` of `#` or `#top` needs no target.
+- A label has to name a field or hold one, and may hold no other.
+- Indenting is by two spaces, with no line break at the end. It leaves alone all that's below an
+  element with text as a child. A `dialog` doesn't count as a block, and nor does an element with
+  `hidden`, `popover` or `contenteditable`, or whose `style` mentions `white-space`, `display`,
+  `float` or `position`.
