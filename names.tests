@@ -5,3 +5,97 @@ test "a misspelled name, or one that could end a tag, isn't known" {
     each("", "hreff", "HREF", "aria-lable", "data-", "data-a b", "data-a>", "a href")
   )
 }
+
+// From the index of attributes in the HTML standard, with `property` from RDFa and `capture` from
+// HTML Media Capture. It goes by attribute, where `own_attributes` goes by element.
+const elements_by_attribute = """
+  abbr: th
+  accept: input
+  accept-charset: form
+  action: form
+  allow allowfullscreen sandbox srcdoc: iframe
+  alpha capture checked colorspace list pattern step: input
+  alt: area img input
+  as color imagesizes imagesrcset: link
+  async defer nomodule: script
+  autocomplete: form input select textarea
+  autoplay controls loop muted preload: audio video
+  blocking: link script style
+  charset content http-equiv property: meta
+  cite: blockquote del ins q
+  closedby: dialog
+  cols rows wrap: textarea
+  colspan headers rowspan: td th
+  command commandfor: button
+  coords shape: area
+  crossorigin: audio img link script video
+  data: object
+  datetime: del ins time
+  decoding ismap usemap: img
+  default kind srclang: track
+  dirname maxlength minlength placeholder readonly: input textarea
+  disabled: button fieldset input link optgroup option select textarea
+  download ping: a area
+  enctype method novalidate: form
+  fetchpriority: img link script
+  for: label output
+  form: button fieldset input object output select textarea
+  formaction formenctype formmethod formnovalidate formtarget: button input
+  height width: canvas embed iframe img input object source video
+  high low optimum: meter
+  href: a area base link
+  hreflang: a link
+  integrity: link script
+  label: optgroup option track
+  loading: iframe img
+  max: input meter progress
+  media: link meta source style
+  min: input meter
+  multiple size: input select
+  name: button details fieldset form iframe input map meta object output select textarea
+  open: details dialog
+  playsinline poster: video
+  popovertarget popovertargetaction: button input
+  referrerpolicy: a area iframe img link script
+  rel: a area form link
+  required: input select textarea
+  reversed start: ol
+  scope: th
+  selected: option
+  sizes: img link source
+  span: col colgroup
+  src: audio embed iframe img input script source track video
+  srcset: img source
+  target: a area base form
+  type: a button embed input link object ol script source
+  value: button data input li meter option progress
+  """
+
+test "each element has just the attributes that the standard gives it" {
+  tag = each(Tag.all)
+  var expected = List<Str>()
+  for line in elements_by_attribute.lines() {
+    (names, elements) = line.cut(':')
+    if (elements else "").words().has(tag.name) { expected.append(names.words().list()) }
+  }
+
+  expect own_attributes(tag).words().list().sorted() == expected.sorted()
+}
+
+test "no other attribute is taken for a list, a reference, an address or code" {
+  var names = global_attributes.words().map(name => "{name}")
+  names.append(aria_attributes.words().map(name => "aria-{name}"))
+  for tag in Tag.all {
+    names.append(own_attributes(tag).words().map(name => "{name}"))
+  }
+
+  // tests/references.tests and tests/scripts.tests try each of these.
+  expect Set.of(names.filter(name => role_of(name) is not :plain)) == Set.of(
+    """
+      class id usemap srcdoc action cite data formaction href poster src
+      commandfor for form headers itemref list popovertarget aria-activedescendant aria-controls
+      aria-describedby aria-details aria-errormessage aria-flowto aria-labelledby aria-owns
+      """.words()
+      .map(name => "{name}")
+  )
+}

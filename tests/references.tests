@@ -1,8 +1,9 @@
 import html
 import wellnested {
-  Node, attribute, element, flag, fragment, group, id, is_safe_link, render_part, slot, text,
+  Attribute, Node, Problem, Tag, attribute, element, flag, fragment, group, id, is_safe_link,
+  render_part, slot, text,
 }
-import ./helpers { el, is_accepted, outcome }
+import ./helpers { el, is_accepted, nest, outcome }
 
 fn label(name: Str, take children: List<Node> = []) -> Node {
   element(:label, [attribute("for", name)], children)
@@ -62,6 +63,98 @@ test "lists of references are rewritten and merged, and can include the page's i
     input("a"),
     input("b"),
   ])).starts_with(`<output for="f-1-a f-1-b">`)
+}
+
+// Places an element where it may stand.
+fn placed(tag: Tag, take given: Attribute) -> Node {
+  around: List<Tag> = match tag {
+    :area => [:map]
+    :td | :th => [:table, :tbody, :tr]
+    else => []
+  }
+
+  nest(around, [element(tag, [given])])
+}
+
+// Returns an element with this id, of a kind that the attribute `name` may refer to.
+fn target_for(name: Str, target: Str) -> Node {
+  match name {
+    "form" => placed(:form, id(target))
+    "list" => placed(:datalist, id(target))
+    "headers" => placed(:th, id(target))
+    "usemap" => placed(:map, id(target))
+    else => element(:input, [id(target), flag("popover")])
+  }
+}
+
+// Checks that `given`, which refers to "x", follows that id into each copy and is refused without
+// it. `mark` is what's written before the id.
+fn follows_its_target(tag: Tag, name: Str, given: Attribute, mark: Str = "") {
+  referrer = placed(tag, given)
+  piece = fragment("f", [referrer, target_for(name, "x")])
+  source = render_part(group([piece, target_for(name, "x"), piece]))
+  expect values_of(source, name) == ["{mark}f-1-x", "{mark}f-2-x"]
+  expect render_part(group([fragment("f", [referrer]), target_for(name, "x")])) fails Problem {
+    reason: :unknown_id("x"),
+    ..,
+  }
+}
+
+fn values_of(source: Str, name: Str) -> List<Text> {
+  var values = List<Text>()
+  for token in html.tokens(source) {
+    if token is :start(tag) and tag.get(name) is some(value) { values.push(value) }
+  }
+
+  values
+}
+
+test "each attribute that names one id follows it" {
+  follows_its_target(:label, "for", attribute("for", "x"))
+  follows_its_target(:button, "form", attribute("form", "x"))
+  follows_its_target(:input, "list", attribute("list", "x"))
+  follows_its_target(:button, "popovertarget", attribute("popovertarget", "x"))
+  follows_its_target(:button, "commandfor", attribute("commandfor", "x"))
+  follows_its_target(:p, "aria-activedescendant", attribute("aria-activedescendant", "x"))
+  follows_its_target(:img, "usemap", attribute("usemap", "#x"), "#")
+  follows_its_target(:a, "href", attribute("href", "#x"), "#")
+  follows_its_target(:area, "href", attribute("href", "#x"), "#")
+}
+
+// Only a list may have the same name twice.
+test "each attribute that names several ids follows them" {
+  follows_its_target(:output, "for", attribute("for", "x x"))
+  follows_its_target(:td, "headers", attribute("headers", "x x"))
+  follows_its_target(:p, "itemref", attribute("itemref", "x x"))
+  follows_its_target(:p, "aria-controls", attribute("aria-controls", "x x"))
+  follows_its_target(:p, "aria-describedby", attribute("aria-describedby", "x x"))
+  follows_its_target(:p, "aria-details", attribute("aria-details", "x x"))
+  follows_its_target(:p, "aria-errormessage", attribute("aria-errormessage", "x x"))
+  follows_its_target(:p, "aria-flowto", attribute("aria-flowto", "x x"))
+  follows_its_target(:p, "aria-labelledby", attribute("aria-labelledby", "x x"))
+  follows_its_target(:p, "aria-owns", attribute("aria-owns", "x x"))
+}
+
+test "an attribute that names one id can't name two" {
+  given = each(
+    attribute("form", "x x"),
+    attribute("popovertarget", "x x"),
+    attribute("commandfor", "x x"),
+    attribute("aria-activedescendant", "x x"),
+  )
+
+  expect outcome(group([element(:button, [given]), input("x")]))
+    == `button: no id "x x" is in scope here`
+}
+
+test "a header has to be a cell, and a map has to be a map" {
+  referrer = each(placed(:td, attribute("headers", "x")), placed(:img, attribute("usemap", "#x")))
+  expect render_part(group([referrer, input("x")])) fails Problem {
+    reason: :wrong_target(_, _),
+    ..,
+  }
+
+  expect is_accepted(group([placed(:td, attribute("headers", "x")), placed(:td, id("x"))]))
 }
 
 test "a reference needs a target of the right kind" {

@@ -1,5 +1,8 @@
-import wellnested { attribute, element, is_safe_link, script, style_sheet, trusted }
-import ./helpers { is_accepted, outcome, page, page_outcome }
+import wellnested {
+  Node, Problem, attribute, element, flag, is_safe_link, render_page, render_part, script,
+  style_sheet, trusted,
+}
+import ./helpers { el, is_accepted, outcome, page, page_outcome }
 
 test "code is written as it is" {
   expect outcome(script("if (a < b && c) go()", [attribute("type", "module")]))
@@ -29,6 +32,54 @@ test "an address that could run a script is refused, however it's disguised" {
   expect not is_accepted(element(:button, [attribute("formaction", address)]))
   expect not is_accepted(element(:iframe, [attribute("src", address)]))
   expect not is_accepted(element(:object, [attribute("data", address)]))
+}
+
+// Returns a page for each address that an element can have.
+fn pages_with(address: Str) -> List<Node> {
+  href = attribute("href", address)
+  src = attribute("src", address)
+  in_body = [
+    element(:a, [href]),
+    el(:map, [element(:area, [href])]),
+    element(:link, [href]),
+    element(:form, [attribute("action", address)]),
+    element(:button, [attribute("formaction", address)]),
+    element(:input, [attribute("formaction", address)]),
+    element(:blockquote, [attribute("cite", address)]),
+    element(:q, [attribute("cite", address)]),
+    element(:ins, [attribute("cite", address)]),
+    element(:del, [attribute("cite", address)]),
+    element(:video, [attribute("poster", address)]),
+    element(:object, [attribute("data", address)]),
+    element(:audio, [src]),
+    element(:embed, [src]),
+    element(:iframe, [src]),
+    element(:img, [src]),
+    element(:input, [src]),
+    element(:script, [src]),
+    element(:video, [src]),
+    el(:video, [element(:source, [src])]),
+    el(:video, [element(:track, [src])]),
+  ]
+
+  in_body.map(node => page([], [node])) + [page([element(:base, [href])], [])]
+}
+
+test "every address of every element is checked" {
+  for unsafe in pages_with("javascript:go()") {
+    expect render_page(unsafe) fails Problem { reason: :unsafe_address(_), .. }
+  }
+
+  for safe in pages_with("/a?b#c") { expect render_page(safe).contains(`="/a?b#c"`) }
+}
+
+test "a link may use any of the safe schemes" {
+  expect is_safe_link("{each("http", "https", "mailto", "tel", "sms")}:1")
+}
+
+test "every event handler takes only code" {
+  given = each(attribute("onerror", ""), attribute("onpointerdown", "x"), flag("onfuture-event"))
+  expect render_part(element(:img, [given])) fails Problem { reason: :needs_code(_), .. }
 }
 
 test "ordinary addresses are accepted" {
