@@ -1,9 +1,19 @@
 import ./tests/browser
+import ./tests/standard
 
 // Tries every tag in every chain that's accepted, down to `levels` below these ancestors.
 fn explore(edit ancestors: List<Tag>, edit names: List<Text>, levels: Int, edit seen: Set<Tag>) {
+  if (text_refusal(ancestors) is none) != standard.allows_text(names) {
+    panic("the standard disagrees about text in {names}")
+  }
+
   for tag in Tag.all {
-    if element_refusal(ancestors, Element { tag, children: [] }) is not none { continue }
+    is_accepted = element_refusal(ancestors, Element { tag, children: [] }) is none
+    if is_accepted != standard.allows_element(names, tag.name) {
+      panic("the standard disagrees about {tag.name} in {names}")
+    }
+
+    if not is_accepted { continue }
     if not browser.keeps_element(names, tag.name) { panic("{names} doesn't keep {tag.name}") }
     seen.add(tag)
     if levels == 1 { continue }
@@ -15,7 +25,7 @@ fn explore(edit ancestors: List<Tag>, edit names: List<Text>, levels: Int, edit 
   }
 }
 
-test "a browser keeps every short chain that's accepted, and every tag has a place" {
+test "a short chain is accepted just if the standard allows it, and a browser then keeps it" {
   set_time_limit(120s)
 
   var seen = Set<Tag>()

@@ -3,7 +3,7 @@
 
 import html
 
-fn set_of(names: Str) -> Set<Text> { Set.of(names.words().map(name => "{name}")) }
+pub fn set_of(names: Str) -> Set<Text> { Set.of(names.words().map(name => "{name}")) }
 
 const closes_paragraph = set_of("""
   address article aside blockquote center details dialog dir div dl fieldset figcaption figure

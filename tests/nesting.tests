@@ -1,4 +1,6 @@
-import wellnested { Problem, Step, Tag, group, render_page, render_part, text }
+import wellnested {
+  Problem, Step, Tag, attribute, element, flag, group, render_page, render_part, text,
+}
 import ./browser
 import ./growing { grown_page }
 import ./helpers { el, is_accepted, nest, outcome, page, page_outcome }
@@ -27,6 +29,27 @@ test "some elements are refused at any depth" {
   expect not is_accepted(nest([:video, :b, :audio]))
   expect is_accepted(nest([:div, :main, :table, :tbody, :tr, :td, :table]))
   expect is_accepted(group([nest([:a, :b]), el(:a)]))
+}
+
+test "nothing that takes clicks may be in a link or a button, however deep" {
+  host = each<Tag>(:a, :button)
+  inner = each(
+    el(:a),
+    el(:button),
+    el(:embed),
+    el(:iframe),
+    el(:input),
+    el(:label, [el(:meter)]),
+    el(:select),
+    el(:textarea),
+    element(:audio, [flag("controls")]),
+    element(:video, [flag("controls")]),
+    element(:b, [attribute("tabindex", "-1")]),
+  )
+
+  expect is_accepted(nest([:span, :i], [inner]))
+  expect render_part(nest([host, :i], [inner])) fails Problem { reason: :not_allowed_in(outer), .. }
+    and outer == host
 }
 
 test "a transparent element holds what its parent may" {

@@ -68,3 +68,57 @@ test "an hgroup has one heading" {
   expect outcome(holding(:hgroup, [:h1, :h2]))
     == "hgroup > h2: its parent may have only one of these"
 }
+
+// The standard's content models, as patterns for `fits`, of which one has to match. Text is "#".
+table content_models(parent: Tag) -> List<Text> {
+  :table           => ["caption? colgroup* thead? tbody* tfoot?"]
+  :dl              => ["dt dt/dd* dd", "div*"]
+  :hgroup          => ["p* h1/h2 p*"]
+  :picture         => ["source* img"]
+  :details         => ["summary p/#*"]
+  :fieldset        => ["legend? p/#*"]
+  :figure          => ["figcaption? p/#*", "p/#* figcaption"]
+  :audio or :video => ["source* track* p/#*"]
+  else             => []
+}
+
+// Each term is some names with a / between them, and may end in ? or * as in a regular expression.
+fn fits(terms: [Str], names: [Str]) -> Bool {
+  term = terms.first() else return names.is_empty()
+  is_optional = term.ends_with("?") or term.ends_with("*")
+  if is_optional and fits(terms[1..], names) { return true }
+  name = names.first() else return false
+  term.trim_suffix("?").trim_suffix("*").split('/').has(name)
+    and fits(if term.ends_with("*") { terms } else { terms[1..] }, names[1..])
+}
+
+fn child_named(name: Str) -> Node {
+  if name == "div" { return holding(:div, [:dt, :dd]) }
+  if Tag.from_name(name) is some(tag) { el(tag) } else { text("x") }
+}
+
+// Tries `children`, and each way of adding up to `room` more.
+fn try_orders(parent: Tag, choices: Str, children: Str, room: Int) {
+  node = el(parent, children.words().map(name => child_named(name)))
+  counted = children.words().filter(name => name != "script")
+  is_allowed = content_models(parent).any(model => fits(model.words().list(), counted))
+  expect (children, is_accepted(node)) == (children, is_allowed)
+  if room == 0 { return }
+  for name in choices.words() { try_orders(parent, choices, "{children}{name} ", room - 1) }
+}
+
+test "a short list of children is accepted just if the standard allows its order" {
+  (parent, choices) = each<(Tag, Str)>(
+    (:table, "caption colgroup thead tbody tfoot script"),
+    (:dl, "dt dd div script"),
+    (:hgroup, "p h1 h2 script"),
+    (:picture, "source img script"),
+    (:details, "summary p #"),
+    (:fieldset, "legend p #"),
+    (:figure, "figcaption p #"),
+    (:audio, "source track p #"),
+    (:video, "source track p #"),
+  )
+
+  try_orders(parent, choices, "", 4)
+}

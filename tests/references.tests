@@ -4,6 +4,7 @@ import wellnested {
   render_part, slot, text,
 }
 import ./helpers { el, is_accepted, nest, outcome }
+import ./standard
 
 fn label(name: Str, take children: List<Node> = []) -> Node {
   element(:label, [attribute("for", name)], children)
@@ -49,6 +50,13 @@ test "a label has exactly one field" {
     element(:input, [id("x"), attribute("type", "hidden")]),
   ]))
   expect not is_accepted(group([label("x y"), input("x"), input("y")]))
+}
+
+test "a label can name or hold each of the standard's fields, and nothing else" {
+  tag = each(Tag.all)
+  field = element(tag, [id("x")])
+  expect is_accepted(group([label("x"), field])) == standard.is_field(tag.name)
+  expect is_accepted(el(:label, [field])) == standard.is_field(tag.name)
 }
 
 test "lists of references are rewritten and merged, and can include the page's ids" {

@@ -49,3 +49,5 @@ test "a very deep tree is refused before the stack runs out" {
   expect outcome(wrapped(4096, inner => group([inner])))
     == "this is nested more than 4096 levels deep"
 }
+
+expect Tag.all.all(tag => (tag.holds is :void) == html.is_void(tag.name))
