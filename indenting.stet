@@ -90,7 +90,9 @@ fn is_block(element: Element) -> Bool {
     and not (element.get("style") is some(style) and may_change_flow(style))
 }
 
+// Setting `all` resets `display` too. Only a whole name counts there, since "small" has it as well.
 fn may_change_flow(style: Str) -> Bool {
   lower = style.lower_ascii()
   ["white-space", "display", "float", "position"].any(property => lower.contains(property))
+    or lower.split(';').any(declaration => declaration.cut(':').0.trim() == "all")
 }

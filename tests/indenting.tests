@@ -55,6 +55,10 @@ test "a block that may not be shown as one doesn't separate its neighbors" {
     element(:div, [flag("hidden")]),
     element(:div, [flag("popover")]),
     element(:div, [attribute("style", "DISPLAY: inline")]),
+    element(:div, [attribute("style", "float: left")]),
+    element(:div, [attribute("style", "top: 0; position: absolute")]),
+    element(:div, [attribute("style", "all: unset")]),
+    element(:div, [attribute("style", "color: red; ALL :initial")]),
     element(:meta, [attribute("itemprop", "x")]),
     el(:dialog),
     el(:div).unindented(),
@@ -62,6 +66,8 @@ test "a block that may not be shown as one doesn't separate its neighbors" {
 
   expect is_left_alone(el(:div, [el(:b), between, el(:b)]))
 }
+
+expect not is_left_alone(element(:div, [attribute("style", "font-size: small")], [el(:p)]))
 
 test "a block that may keep its whitespace is left alone" {
   inner = [nest([:div, :p])]
