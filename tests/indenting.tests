@@ -80,28 +80,42 @@ test "nothing follows a body that's left alone, since a browser would move it in
   expect render_page(page([], [text("x")]), :indented).ends_with("<body>x</body></html>")
 }
 
-// A tag, with the text before it and the elements that are open there.
-data Gap { text: Text, tag: Text, open: List<Text> }
+// An element of the HTML. `number` is the position of its start tag among all the tags.
+data Seen { name: Text, number: Int, is_block: Bool }
+
+// A tag of an element, with the text before it and the elements that are open there.
+data Gap { text: Text, tag: Seen, open: List<Seen> }
 
 fn gaps(source: Str) -> List<Gap> {
-  var found = List<Gap>(), open = List<Text>(), pending = ""
+  var found = List<Gap>(), open = List<Seen>(), pending = ""
   for token in html.tokens(source) {
     match token {
       :text(piece) => pending.add(piece)
       :comment(_) => {}
       :start(tag) => {
-        found.push(Gap { text: replace(edit pending, ""), tag: tag.name, open })
-        if not html.is_void(tag.name) { open.push(tag.name) }
+        seen = Seen { name: tag.name, number: found.size, is_block: stays_a_block(tag) }
+        found.push(Gap { text: replace(edit pending, ""), tag: seen, open })
+        if not html.is_void(tag.name) { open.push(seen) }
       }
       :end(name) => {
-        found.push(Gap { text: replace(edit pending, ""), tag: name, open })
+        seen = open.last() else panic("{name} isn't open")
+        found.push(Gap { text: replace(edit pending, ""), tag: seen, open })
         _ = open.pop()
       }
     }
   }
 
-  found.push(Gap { text: pending, tag: "", open })
+  found.push(Gap { text: pending, tag: Seen { name: "", number: -1, is_block: false }, open })
   found
+}
+
+// Of the styles on the random pages, only a color leaves a block as it is.
+fn stays_a_block(tag: html.Tag) -> Bool {
+  is_shown_as_block(tag.name)
+    and ["hidden", "popover", "contenteditable", "data-unindented"].all(
+      name => tag.get(name) is none
+    )
+    and (tag.get("style") else "color").starts_with("color")
 }
 
 // From the default style sheet in the HTML standard.
@@ -122,12 +136,14 @@ test "indenting only adds whitespace at the edge of a block, outside all text" (
   compact = gaps(render_page(grown))
   indented = gaps(source)
   expect indented.map(gap => gap.tag) == compact.map(gap => gap.tag)
+  with_text = compact.filter(gap => gap.text != "").filter_map(gap => gap.open.last())
   for at, gap in indented {
     if gap.text == compact[at].text { continue }
     expect compact[at].text == "" and gap.text.is_blank()
-    expect gap.open.all(name => is_shown_as_block(name) and name is not "pre" | "p")
-    expect gap.open.has("head")
-      or is_shown_as_block(gap.tag)
-      or is_shown_as_block(indented[at - 1].tag)
+    expect gap.open.all(seen => seen.is_block and seen.name is not "pre" | "p")
+    expect not gap.open.any(seen => with_text.has(seen))
+    expect gap.open.any(seen => seen.name == "head")
+      or gap.tag.is_block
+      or indented[at - 1].tag.is_block
   }
 }
