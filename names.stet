@@ -9,23 +9,27 @@ pub type AttributeName {
   internal readonly role: Role,
   is_global: Bool,
 }
+  // A name has nothing that could end it or its tag, and it's never given another name's role.
+  claim is_plain_name(@text.bytes) and @role == role_of(@text)
+
+internal spec fn is_plain_name(name: [u8]) -> Bool {
+  name.size > 0 and every c in name { c is 'a'..='z' | '0'..='9' | '-' | '_' | '.' | ':' }
+}
 
 // What a browser does with an attribute's value.
 internal type Role = plain | classes | id | reference | references | map_reference | address | code
 
 pub AttributeName is FromLiteral<()> {
-  fn plan(pieces: [Str], _known: [()?]) -> (Str, Role, Bool) fails Refused {
+  fn plan(pieces: [Str], _known: [()?]) -> AttributeName fails Refused {
     name = pieces[0]
     if not is_known(name) {
       fail Refused { message: "HTML has no attribute {name}. One of your own begins with data-." }
     }
 
-    (name, role_of(name), is_global(name))
+    AttributeName { text: name, role: role_of(name), is_global: is_global(name) }
   }
 
-  fn fill(plan: (Str, Role, Bool), .._holes: ()) -> AttributeName {
-    AttributeName { text: plan.0, role: plan.1, is_global: plan.2 }
-  }
+  fn fill(plan: AttributeName, .._holes: ()) -> AttributeName { plan }
 }
 
 internal fn AttributeName.suits(self, tag: Tag) -> Bool {
@@ -48,7 +52,7 @@ table role_of(name: Str) -> Role {
 fn is_event_handler(name: Str) -> Bool { name.strip_prefix("on") is some(event) and is_word(event) }
 
 fn is_known(name: Str) -> Bool {
-  is_global(name) or Tag.all.any(tag => lists(own_attributes(tag), name))
+  is_word(name) and (is_global(name) or Tag.all.any(tag => lists(own_attributes(tag), name)))
 }
 
 fn is_global(name: Str) -> Bool {
