@@ -2,6 +2,7 @@
 // list, and only this module knows about the nodes that write nothing, which are groups, fragments
 // and slots.
 
+import ./listing { Entry, Place, copies_in, copy_count, entries, entries_of_first, listing_of }
 import ./nodes { Element, Node }
 import ./problems { Landmark, Problem, Reason, Step }
 import ./tags { Tag }
@@ -49,10 +50,89 @@ internal type Outline {
   copy_counts: Map<Text, Int> = Map(),
 }
 
-// Where the walk has got to.
-data Position { parent: Size, scope: Size, waypoint: Size?, element_depth: Size, node_depth: Size }
+// Where the walk has got to. `copies` lists the scopes that are open there, outermost first.
+data Position {
+  parent: Size,
+  scope: Size,
+  copies: ProofOnly<List<Size>>,
+  waypoint: Size?,
+  element_depth: Size,
+  node_depth: Size,
+}
+
+// The top holds every other item, and those make up whole trees.
+internal spec fn Outline.is_tree(self) -> Bool {
+  @items.size > 0
+    and @items[0].content is :top
+    and @items[0].parent == 0
+    and @items[0].end == @items.size
+    and is_forest(@items, 1, 0, @whole.depth)
+}
+
+// Whether the items from `start` on are whole trees, whose roots have this parent and depth. An
+// item's parent is the innermost of those that haven't ended yet.
+spec fn is_forest(items: [Item], start: Int, parent: Int, depth: Int) -> Bool {
+  0 <= parent < start
+    and (every at in start..items.size {
+      item = items[at]
+      item.content is not :top
+        and item.parent < at < item.end <= items.size
+        and (item.content is :element(_) or item.end == at + 1)
+        and (item.parent >= start or (item.parent == parent and item.depth == depth))
+        and item.depth >= depth
+    })
+    and every at in start..items.size {
+      every outer in start..at { agree(outer, items[outer], at, items[at]) }
+    }
+}
+
+// Whether an item and a later one agree on how they're nested.
+spec fn agree(first: Int, outer: Item, second: Int, inner: Item) -> Bool {
+  if second >= outer.end { return inner.parent != first }
+  inner.end <= outer.end
+    and inner.parent >= first
+    and inner.depth > outer.depth
+    and (inner.parent != first or inner.depth == outer.depth + 1)
+}
+
+internal spec fn Outline.listing(self) -> [Entry] { @items.map(item => entry_of(item)) }
+
+spec fn entry_of(item: Item) -> Entry {
+  Entry {
+    content: item.content,
+    parent: item.parent,
+    end: item.end,
+    depth: item.depth,
+    scope: item.scope,
+  }
+}
+
+spec fn Outline.place(self, position: Position) -> Place {
+  Place {
+    at: @items.size,
+    parent: position.parent,
+    depth: position.element_depth,
+    copies: position.copies,
+    next_copy: @scopes.size,
+  }
+}
+
+// Following the callers from a position's scope leads out through its open copies, to the page.
+spec fn has_callers(scopes: [Scope], position: Position) -> Bool {
+  copies = position.copies
+  scopes.size > 0
+    and scopes[0].caller == page_scope
+    and position.scope == (copies.last() else page_scope)
+    and every i in 0..copies.size {
+      copies[i] < scopes.size
+        and scopes[copies[i]].caller == if i == 0 { page_scope } else { copies[i - 1] }
+    }
+}
 
 internal fn Outline.of(root: Node, whole: Whole) -> Outline fails Problem {
+  claim if succeeds { result.whole == whole and result.is_tree() }
+  claim if succeeds { identical(result.listing(), listing_of(root, whole.depth)) }
+
   top = Item { content: :top, parent: 0, end: 1, depth: 0, scope: page_scope, waypoint: none }
   page = Scope { fragment: "", number: 0, caller: page_scope }
   var outline = Outline { whole, items: [top], scopes: [page] }
@@ -60,6 +140,7 @@ internal fn Outline.of(root: Node, whole: Whole) -> Outline fails Problem {
   start = Position {
     parent: 0,
     scope: page_scope,
+    copies: proof_only([]),
     waypoint: none,
     element_depth: whole.depth,
     node_depth: 0,
@@ -72,6 +153,20 @@ internal fn Outline.of(root: Node, whole: Whole) -> Outline fails Problem {
 
 fn Outline.add(edit self, node: Node, outer: Position) fails Problem {
   from node
+  proved require has_callers(@scopes, outer), outer.parent < @items.size
+
+  claim @whole == old @whole
+  claim if succeeds {
+    identical(@listing(), (old self).listing() + entries(node, (old self).place(outer)))
+  }
+
+  claim if succeeds { (old @items).is_prefix_of(@items) }
+  claim if succeeds {
+    is_forest(@items, (old @items).size, outer.parent, outer.element_depth)
+  }
+
+  claim if succeeds { @scopes.size == (old @scopes).size + copy_count(node) }
+  claim (old @scopes).is_prefix_of(@scopes)
 
   if outer.node_depth >= max_node_depth {
     fail Problem { path: @path_to(outer.waypoint), reason: :too_deep(max_node_depth) }
@@ -80,16 +175,18 @@ fn Outline.add(edit self, node: Node, outer: Position) fails Problem {
   var inner = Position { ..outer, node_depth: outer.node_depth + 1 }
   match node.shape {
     :text(text) => _ = @add_item(:text(text), :text, outer)
-    :group(nodes) => for child in nodes { @add(child, inner) }
+    :group(nodes) => @add_all(nodes, inner)
     :fragment(name, nodes) => {
       inner.scope = @add_scope(name, outer.scope)
+      inner.copies = proof_only(outer.copies + [inner.scope])
       inner.waypoint = @add_waypoint(:fragment(name), outer)
-      for child in nodes { @add(child, inner) }
+      @add_all(nodes, inner)
     }
     :slot(nodes) => {
       inner.scope = @scopes[outer.scope].caller
+      inner.copies = proof_only(outer.copies[..max(outer.copies.size - 1, 0)])
       inner.waypoint = @add_waypoint(:slot, outer)
-      for child in nodes { @add(child, inner) }
+      @add_all(nodes, inner)
     }
     :element(element) => {
       at = @add_item(:element(element), :element(element.tag), outer)
@@ -100,9 +197,50 @@ fn Outline.add(edit self, node: Node, outer: Position) fails Problem {
       inner.parent = at
       inner.waypoint = @items[at].waypoint
       inner.element_depth += 1
-      for child in element.children { @add(child, inner) }
+      @add_all(element.children, inner)
+      spec open = @items
       @items[at].end = @items.size
+      proof closing_makes_a_forest(open, @items, at, outer.parent, outer.element_depth)
     }
+  }
+}
+
+proof fn closing_makes_a_forest(open: [Item], closed: [Item], at: Int, parent: Int, depth: Int) {
+  require 0 <= parent < at < open.size, closed.size == open.size
+  require is_forest(open, at + 1, at, depth + 1)
+  require every i in at + 1..open.size { identical(closed[i], open[i]) }
+  require closed[at].content is :element(_), closed[at].end == open.size
+  require closed[at].parent == parent, closed[at].depth == depth
+
+  claim is_forest(closed, at, parent, depth)
+}
+
+fn Outline.add_all(edit self, nodes: [Node], position: Position) fails Problem {
+  from nodes
+  proved require has_callers(@scopes, position), position.parent < @items.size
+  spec place = (old self).place(position)
+
+  claim @whole == old @whole
+  claim if succeeds {
+    identical(@listing(), (old self).listing() + entries_of_first(nodes, nodes.size, place))
+  }
+
+  claim if succeeds { (old @items).is_prefix_of(@items) }
+  claim if succeeds { is_forest(@items, place.at, place.parent, place.depth) }
+  claim if succeeds {
+    @scopes.size == (old @scopes).size + copies_in(nodes, nodes.size)
+  }
+
+  claim (old @scopes).is_prefix_of(@scopes)
+
+  for done, node in nodes {
+    invariant identical(@listing(), (old self).listing() + entries_of_first(nodes, done, place))
+    invariant (old @items).is_prefix_of(@items)
+    invariant is_forest(@items, place.at, place.parent, place.depth)
+    invariant @scopes.size == (old @scopes).size + copies_in(nodes, done)
+    invariant (old @scopes).is_prefix_of(@scopes)
+
+    @add(node, position)
   }
 }
 
