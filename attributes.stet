@@ -7,7 +7,27 @@ import ./outline { Outline }
 import ./problems { Problem, Reason }
 import ./tags { Tag }
 
+// No attribute has outside text where a browser would run it.
+internal spec fn has_no_outside_code(outline: Outline) -> Bool {
+  every item in outline.items {
+    if item.content is :element(element) {
+      every attribute in element.attributes { is_harmless(element.tag, attribute) }
+    }
+  }
+}
+
+// This goes by the name that's written, and not by its role. `is_safe_address` is only tested.
+spec fn is_harmless(tag: Tag, attribute: Attribute) -> Bool {
+  name = attribute.name.text
+  if attribute.is_trusted { return true }
+  if name == "srcdoc" or (name.size > 2 and name.starts_with("on")) { return false }
+  name is not "href" | "src" | "action" | "formaction" | "cite" | "poster" | "data"
+    or is_safe_address(tag, attribute.value)
+}
+
 internal fn check_attributes(outline: Outline) fails Problem {
+  claim if succeeds { has_no_outside_code(outline) }
+
   for at, item in outline.items {
     :element(element) = item.content else continue
     for index, attribute in element.attributes {
@@ -19,6 +39,8 @@ internal fn check_attributes(outline: Outline) fails Problem {
 }
 
 fn refusal(tag: Tag, attribute: Attribute, earlier: [Attribute]) -> Reason? {
+  claim if result is none { is_harmless(tag, attribute) }
+
   name = attribute.name
   if not name.suits(tag) { return :attribute_not_allowed(name.text) }
 

@@ -2,7 +2,7 @@
 // elements around it, outermost first.
 
 import ./nodes { Element }
-import ./outline { Outline }
+import ./outline { Outline, agree }
 import ./problems { Problem, Reason }
 import ./tags { Category, Contents, Tag, excludes, names_part }
 
@@ -35,6 +35,10 @@ spec fn ends_paragraph(tag: Tag) -> Bool {
 
 // Opens an element, or returns why it can't go here.
 fn OpenElements.open(edit self, element: Element) -> Reason? {
+  claim if result is none and (old @tags).last() is some(parent) {
+    not is_childless(parent) and parent is not :textarea | :title
+  }
+
   claim @tags == if result is none { old @tags + [element.tag] } else { old @tags }
 
   if element_refusal(@tags, element) is some(reason) { return reason }
@@ -44,11 +48,73 @@ fn OpenElements.open(edit self, element: Element) -> Reason? {
 
 fn OpenElements.close_to(edit self, depth: Size) { @tags.truncate(depth) }
 
+// No link, button, form or label is inside another of its kind, and no block is inside a paragraph.
+internal spec fn has_no_known_misnesting(outline: Outline) -> Bool {
+  every at in 0..outline.items.size {
+    every outer in 0..at { may_hold(outline, outer, at) }
+  }
+}
+
+spec fn may_hold(outline: Outline, outer: Size, at: Size) -> Bool {
+  require outer < at < outline.items.size
+
+  item = outline.items[at]
+  :element(around) = outline.items[outer].content else return true
+  :element(element) = item.content else return true
+  if at >= outline.items[outer].end { return true }
+  match around.tag {
+    :a | :button | :form | :label => element.tag != around.tag
+    :p if element.tag is :hr => item.parent < at and outline.tag(item.parent) is some(:select)
+    :p => not ends_paragraph(element.tag)
+    else => true
+  }
+}
+
+// Escaping wouldn't make text safe in a script or a style sheet, so those have no children. Nor has
+// a void element, and no element is put where a browser would take its tags for text.
+internal spec fn keeps_text_apart(outline: Outline) -> Bool {
+  every at in 1..outline.items.size { may_be_child(outline, at) }
+}
+
+spec fn may_be_child(outline: Outline, at: Size) -> Bool {
+  require at < outline.items.size
+
+  item = outline.items[at]
+  :element(parent) = outline.items.get(item.parent)?.content else return true
+  not is_childless(parent.tag)
+    and (parent.tag is not :textarea | :title or item.content is :text(_))
+}
+
+spec fn is_childless(tag: Tag) -> Bool { tag is :script | :style | :iframe or tag.holds is :void }
+
 internal fn check_nesting(outline: Outline) fails Problem {
+  proved require outline.is_tree()
+
+  claim if succeeds {
+    has_no_known_misnesting(outline) and keeps_text_apart(outline)
+  }
+
   var around = OpenElements { tags: if outline.whole is :page { [] } else { [:html, :body] } }
   for at, item in outline.items {
+    invariant around.tags.size >= outline.whole.depth
+    invariant every outer in 1..at {
+      if at < outline.items[outer].end {
+        depth = outline.items[outer].depth
+        depth < around.tags.size and outline.tag(outer) == some(around.tags[depth])
+      }
+    }
+
+    invariant every inner in 0..at {
+      every outer in 0..inner { may_hold(outline, outer, inner) }
+    }
+
+    invariant every inner in 1..at { may_be_child(outline, inner) }
+
     if item.content is :top { continue }
+    prove item.parent == 0 or agree(item.parent, outline.items[item.parent], at, item)
     around.close_to(item.depth)
+    prove around.tags.size == item.depth
+    prove item.parent == 0 or outline.tag(item.parent) == around.tags.last()
     refusal = if item.content is :element(element) {
       around.open(element)
     } else {
@@ -56,16 +122,24 @@ internal fn check_nesting(outline: Outline) fails Problem {
     }
 
     if refusal is some(reason) { fail outline.problem(at, reason) }
+    prove may_be_child(outline, at)
+    prove every outer in 0..at { may_hold(outline, outer, at) }
   }
 }
 
 // Even empty text is refused where text can't go, so that the answer doesn't depend on the data.
 fn text_refusal(ancestors: [Tag]) -> Reason? {
+  claim if result is none and ancestors.last() is some(parent) { not is_childless(parent) }
+
   host = host_of(ancestors) else return :not_a_page
   if host.holds is :text | :phrasing | :flow { none } else { :not_allowed_in(host.tag) }
 }
 
 fn element_refusal(ancestors: [Tag], element: Element) -> Reason? {
+  claim if result is none and ancestors.last() is some(parent) {
+    not is_childless(parent) and parent is not :textarea | :title
+  }
+
   tag = element.tag
   host = host_of(ancestors) else return if tag is :html { none } else { :not_a_page }
   if not is_named_part(ancestors, tag) and not admits(host.holds, element) {

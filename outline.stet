@@ -87,7 +87,7 @@ spec fn is_forest(items: [Item], start: Int, parent: Int, depth: Int) -> Bool {
 }
 
 // Whether an item and a later one agree on how they're nested.
-spec fn agree(first: Int, outer: Item, second: Int, inner: Item) -> Bool {
+internal spec fn agree(first: Int, outer: Item, second: Int, inner: Item) -> Bool {
   if second >= outer.end { return inner.parent != first }
   inner.end <= outer.end
     and inner.parent >= first
