@@ -14,24 +14,36 @@ internal type Ids {
 }
   claim every at, id in @by_element { @by_id.get(id) == at }
   claim every _, at in @by_name { @by_element.has(at) }
+  claim every _, id in @by_element { is_word(id.bytes) }
+
+// An id isn't empty, and has no whitespace or NUL.
+internal spec fn is_word(id: [u8]) -> Bool {
+  id.size > 0 and every c in id { c > ' ' }
+}
 
 // No two elements have the same id.
 pub proof fn ids_are_unique(ids: Ids, first: Size, second: Size) {
-  require first != second, ids.by_element.has(first), ids.by_element.has(second)
+  require first != second, ids.assigned(first) is not none
 
-  claim ids.of(first) != ids.of(second)
+  claim ids.assigned(first) != ids.assigned(second)
 }
 
-// Each name leads to an element that was given that name, in the scope that it's listed under. The
-// page's scope also has what fragments added to it.
+// Each name leads to an element that was given that name, in the scope that it's listed under.
 internal spec fn Ids.is_sound(self, outline: Outline) -> Bool {
-  every key, at in @by_name {
-    at < outline.items.size
-      and (key.0 == page_scope or outline.items[at].scope == key.0)
-      and outline.items[at].content is :element(element)
-      and element.get("id") == key.1
-  }
+  every key, at in @by_name { has_name(outline, at, key.0, key.1.bytes) }
 }
+
+// Whether the item at `at` was given this id in this scope. One that's `on_page` is the page's too.
+internal spec fn has_name(outline: Outline, at: Size, scope: Size, name: [u8]) -> Bool {
+  at < outline.items.size
+    and outline.items[at].content is :element(element)
+    and element.attributes.first_where(attribute => attribute.name.text == "id") is some(given)
+    and given.value.bytes == name
+    and (outline.items[at].scope == scope or (scope == page_scope and given.is_on_page))
+}
+
+// The id that was assigned to an element, if any was.
+internal spec fn Ids.assigned(self, at: Size) -> Text? { @by_element.get(at) }
 
 internal fn Ids.assign(outline: Outline) -> Ids fails Problem {
   claim if succeeds { result.is_sound(outline) }
@@ -49,6 +61,8 @@ internal fn Ids.find(self, scope: Size, name: Str) -> Size? { @by_name.get((scop
 
 // Returns the id to write for an element that was given one.
 internal fn Ids.of(self, at: Size) -> Str {
+  claim @assigned(at) == result and is_word(result.bytes)
+
   @by_element.get(at) else panic("every element that was given an id has been assigned one")
 }
 

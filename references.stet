@@ -2,7 +2,7 @@
 
 import ./addresses { as_read }
 import ./attributes { is_list }
-import ./ids { Ids }
+import ./ids { Ids, has_name, is_word }
 import ./nodes { Attribute, Element }
 import ./outline { Outline, page_scope }
 import ./problems { Problem }
@@ -12,11 +12,165 @@ import ./tags { Tag }
 // the attribute's among that element's.
 internal type Rewrites = Map<(Size, Size), Text>
 
+// Each id is to be written as it was assigned, and each reference as the id of its target.
+internal spec fn is_resolved(outline: Outline, ids: Ids, rewrites: Rewrites, at: Size) -> Bool {
+  require at < outline.items.size
+
+  :element(element) = outline.items[at].content else return true
+  every index, attribute in element.attributes {
+    is_rewritten(outline, ids, at, element.tag, attribute, rewrites.get((at, index)))
+  }
+}
+
+internal spec fn is_rewritten(
+  outline: Outline,
+  ids: Ids,
+  at: Size,
+  tag: Tag,
+  attribute: Attribute,
+  value: Text?,
+) -> Bool {
+  opaque
+
+  require at < outline.items.size
+
+  if attribute.name.role is :id { return value is not none and value == ids.assigned(at) }
+  names = names_in(tag, attribute) else return value is none
+  written = value else return may_mean_top(attribute, names)
+  words = if is_list(tag, attribute.name) { written.bytes.word_list() } else { [written.bytes] }
+  words.size == names.size
+    and every i in 0..names.size { leads_to(outline, ids, at, attribute, names[i], words[i]) }
+}
+
+// Returns the names that an attribute refers to, or none if it isn't a reference.
+internal spec fn names_in(tag: Tag, attribute: Attribute) -> List<List<u8>>? {
+  given = attribute.value
+  match attribute.name.role {
+    :plain | :classes | :code | :id => none
+    :reference | :references => if is_list(tag, attribute.name) {
+      given.bytes.word_list()
+    } else {
+      [given.bytes]
+    }
+    :map_reference => [given.trim_prefix("#").bytes]
+    :address => if tag is :a | :area and as_read(given).strip_prefix("#") is some(name) {
+      [name.bytes]
+    } else {
+      none
+    }
+  }
+}
+
+internal spec fn may_mean_top(attribute: Attribute, names: [List<u8>]) -> Bool {
+  attribute.name.role is :address
+    and names is [name]
+    and (name.size == 0 or name.equals_no_case_ascii("top"))
+}
+
+// How this attribute writes an id that it refers to.
+internal spec fn as_reference(attribute: Attribute, id: Str) -> [u8] {
+  match attribute.name.role {
+    :map_reference => "#" + id.bytes
+    :address => "#" + id.percent_encode().bytes
+    else => id.bytes
+  }
+}
+
+// Whether `word` has the id of an element that `name` can mean, in this attribute.
+internal spec fn leads_to(
+  outline: Outline,
+  ids: Ids,
+  at: Size,
+  attribute: Attribute,
+  name: [u8],
+  word: [u8],
+) -> Bool {
+  opaque
+
+  require at < outline.items.size
+
+  any found in 0..outline.items.size {
+    can_mean(outline, at, attribute, name, found)
+      and ids.assigned(found) is some(assigned)
+      and as_reference(attribute, assigned) == word
+  }
+}
+
+// A name means the element that was given it in the same copy, or with `on_page`, in the page. A
+// label's `for` can only mean a field, and can't leave its copy.
+internal spec fn can_mean(
+  outline: Outline,
+  at: Size,
+  attribute: Attribute,
+  name: [u8],
+  found: Size,
+) -> Bool {
+  require at < outline.items.size
+
+  own = outline.items[at].scope
+  if outline.tag(at) is some(:label) and attribute.name.text == "for" {
+    return has_name(outline, found, own, name) and has_field_at(outline, found)
+  }
+
+  has_name(outline, found, if attribute.is_on_page { page_scope } else { own }, name)
+}
+
+internal spec fn has_field_at(outline: Outline, at: Size) -> Bool {
+  at < outline.items.size
+    and outline.items[at].content is :element(element)
+    and element.tag is :button | :input | :meter | :output | :progress | :select | :textarea
+    and not element.is_hidden_input()
+}
+
+// A label names a field or holds one. It holds no more than one, and none but the one it names.
+internal spec fn has_one_field(outline: Outline, at: Size) -> Bool {
+  opaque
+
+  require at < outline.items.size
+
+  :element(label) = outline.items[at].content else return true
+  if label.tag is not :label { return true }
+  end = outline.items[at].end
+  named = label.attributes.first_where(attribute => attribute.name.text == "for")
+  (named is not none or any inner in at + 1..end { has_field_at(outline, inner) })
+    and every inner in at + 1..end {
+      if has_field_at(outline, inner) {
+        (every other in at + 1..inner { not has_field_at(outline, other) })
+          and (named is not some(given) or can_mean(outline, at, given, given.value.bytes, inner))
+      }
+    }
+}
+
 internal fn resolve(outline: Outline, ids: Ids) -> Rewrites fails Problem {
+  proved require ids.is_sound(outline)
+
+  claim if succeeds {
+    every at in 0..outline.items.size {
+      is_resolved(outline, ids, result, at) and has_one_field(outline, at)
+    }
+  }
+
   var rewrites = Rewrites()
   for at, item in outline.items {
+    invariant every key, _ in rewrites { key.0 < at }
+    invariant every done in 0..at { is_resolved(outline, ids, rewrites, done) }
+    invariant every done in 0..at { has_one_field(outline, done) }
+
     :element(element) = item.content else continue
     for index, attribute in element.attributes {
+      invariant every key, _ in rewrites { key.0 < at or (key.0 == at and key.1 < index) }
+      invariant every done in 0..at { is_resolved(outline, ids, rewrites, done) }
+      invariant every done in 0..index {
+        is_rewritten(
+          outline,
+          ids,
+          at,
+          element.tag,
+          element.attributes[done],
+          rewrites.get((at, done)),
+        )
+      }
+
       if rewrite(outline, ids, at, element.tag, attribute) is some(value) {
         rewrites[(at, index)] = value
       }
@@ -31,6 +185,11 @@ internal fn resolve(outline: Outline, ids: Ids) -> Rewrites fails Problem {
 // Returns none for an attribute that's written as it was given.
 fn rewrite(outline: Outline, ids: Ids, at: Size, tag: Tag, attribute: Attribute) -> Text?
     fails Problem {
+  proved require ids.is_sound(outline), at < outline.items.size
+  proved require outline.tag(at) == tag
+
+  claim if succeeds { is_rewritten(outline, ids, at, tag, attribute, result) }
+
   match attribute.name.role {
     :plain | :classes | :code => none
     :id => ids.of(at)
@@ -62,17 +221,9 @@ fn scope_of(outline: Outline, at: Size, attribute: Attribute) -> Size {
 // Returns the position of the element that `name` means, in an attribute of the element at `at`.
 fn target(outline: Outline, ids: Ids, at: Size, attribute: Attribute, name: Str) -> Size
     fails Problem {
-  // What's found was given that name, and a label in a fragment finds a field in the same copy.
-  claim if succeeds and ids.is_sound(outline) {
-    outline.items[result].content is :element(found) and found.get("id") == name
-  }
+  proved require ids.is_sound(outline), at < outline.items.size
 
-  claim if succeeds
-      and ids.is_sound(outline)
-      and outline.tag(at) is some(:label)
-      and attribute.name.text == "for" {
-    outline.items[at].scope == page_scope or outline.items[result].scope == outline.items[at].scope
-  }
+  claim if succeeds { can_mean(outline, at, attribute, name.bytes, result) }
 
   is_label_for = outline.tag(at) is some(:label) and attribute.name.text == "for"
   scope = scope_of(outline, at, attribute)
@@ -107,12 +258,28 @@ fn is_field(element: Element) -> Bool {
 
 // A label's field is the one that it names, or else the first that it holds. It may hold no other.
 fn check_label(outline: Outline, ids: Ids, at: Size, label: Element) fails Problem {
+  proved require ids.is_sound(outline), at < outline.items.size
+  proved require outline.items[at].content is :element(element) and identical(element, label)
+
+  claim if succeeds { has_one_field(outline, at) }
+
   var field: Size? = none
   if label.attributes.first_where(attribute => attribute.name.text == "for") is some(named) {
     field = target(outline, ids, at, named, named.value)
   }
 
+  spec named_field = field
   for inner in at + 1..outline.items[at].end {
+    invariant every done in at + 1..inner {
+      if has_field_at(outline, done) { field == done }
+    }
+
+    invariant field == named_field
+      or (named_field is none
+        and field is some(held)
+        and at < held < inner
+        and has_field_at(outline, held))
+
     :element(element) = outline.items[inner].content else continue
     if not is_field(element) { continue }
     if field is some(own) and own != inner { fail outline.problem(inner, :not_the_labels_field) }
