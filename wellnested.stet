@@ -112,5 +112,5 @@ fn render(root: Node, whole: Whole, layout: Layout) -> Text fails Problem {
   check_order(outline)
   check_attributes(outline)
   rewrites = references.resolve(outline, Ids.assign(outline))
-  writer.write(outline, rewrites, layout)
+  writer.write(outline, rewrites, indenting.find_breaks(outline, layout))
 }

@@ -2,16 +2,16 @@
 
 import ./attributes { is_list, merge }
 import ./escape { add_escaped }
-import ./indenting { Layout, breaks_between, find_spread }
+import ./indenting { Breaks }
 import ./nodes { Element }
 import ./outline { Outline }
 import ./references { Rewrites }
 
-type Writer { outline: read Outline, rewrites: read Rewrites, spread: List<Bool>, out: Text }
+type Writer { outline: read Outline, rewrites: read Rewrites, breaks: [Breaks], out: Text }
 
-internal fn write(outline: Outline, rewrites: Rewrites, layout: Layout) -> Text {
+internal fn write(outline: Outline, rewrites: Rewrites, breaks: [Breaks]) -> Text {
   out: Text = if outline.whole is :page { "<!doctype html>" } else { "" }
-  var writer = Writer { outline, rewrites, spread: find_spread(outline.items, layout), out }
+  var writer = Writer { outline, rewrites, breaks, out }
   writer.write_item(0)
   writer.out
 }
@@ -39,22 +39,12 @@ fn Writer.write_element(edit self, at: Size, element: Element) {
 }
 
 fn Writer.write_children(edit self, parent: Size) {
-  var previous: Size? = none
   for child in @outline.children(parent) {
-    if @spread[parent] and @breaks_before(parent, previous, child) { @break_line(child) }
+    if @breaks[child].before_start { @break_line(child) }
     @write_item(child)
-    previous = child
   }
 
-  // A browser moves whitespace from after the body to inside it.
-  last = previous else return
-  follows_tight_body = @outline.tag(last) is some(:body) and not @spread[last]
-  if parent > 0 and @spread[parent] and not follows_tight_body { @break_line(parent) }
-}
-
-fn Writer.breaks_before(self, parent: Size, previous: Size?, child: Size) -> Bool {
-  before = previous else return not @out.is_empty()
-  breaks_between(@outline.items[parent], @outline.items[before], @outline.items[child])
+  if @breaks[parent].before_end { @break_line(parent) }
 }
 
 // Starts a line for one of the tags of the item at `at`.
