@@ -71,8 +71,15 @@ internal fn is_list(tag: Tag, name: AttributeName) -> Bool {
   name.role is :classes | :references
 }
 
+internal spec fn first_uses(words: [List<u8>]) -> [List<u8>] {
+  last = words.last() else return []
+  earlier = words[..words.size - 1]
+  if earlier.has(last) { first_uses(earlier) } else { first_uses(earlier) + [last] }
+}
+
 // Returns each word once, in the order in which they first appear.
 internal fn merge(words: [Str]) -> List<Str> {
+  claim result == first_uses(words)
   claim every word in words { result.has(word) }
   claim every word in result { words.has(word) }
   claim every i in 0..result.size {
@@ -80,7 +87,10 @@ internal fn merge(words: [Str]) -> List<Str> {
   }
 
   var seen = Set<Str>(), merged = List<Str>()
-  for word in words {
+  for done, word in words {
+    invariant merged == first_uses(words[..done])
+    invariant every other in words { seen.has(other) == words[..done].has(other) }
+
     if seen.has(word) { continue }
     seen.add(word)
     merged.push(word)

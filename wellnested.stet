@@ -16,7 +16,7 @@ import ./outline { Outline, Whole }
 import ./problems
 import ./references
 import ./tags
-import ./writer
+import ./writer { Plan }
 
 pub type Node = nodes.Node
 pub type Attribute = nodes.Attribute
@@ -112,5 +112,6 @@ fn render(root: Node, whole: Whole, layout: Layout) -> Text fails Problem {
   check_order(outline)
   check_attributes(outline)
   rewrites = references.resolve(outline, Ids.assign(outline))
-  writer.write(outline, rewrites, indenting.find_breaks(outline, layout))
+  breaks = indenting.find_breaks(outline, layout)
+  writer.write(Plan { outline, rewrites, breaks })
 }

@@ -1,85 +1,134 @@
 // Writes an outline that has been checked.
 
 import ./attributes { is_list, merge }
-import ./escape { add_escaped }
+import ./escape { add_escaped, escaped }
 import ./indenting { Breaks }
 import ./nodes { Element }
 import ./outline { Outline }
 import ./references { Rewrites }
+import ./spelling {
+  attributes_html, html_at, html_between, html_of, leads_with_line_feed, new_line, value_of,
+  words_of, written_value,
+}
 
-type Writer { outline: read Outline, rewrites: read Rewrites, breaks: [Breaks], out: Text }
+// All that has been decided about a page. The writer decides nothing more.
+internal data Plan { outline: Outline, rewrites: Rewrites, breaks: List<Breaks> }
 
-internal fn write(outline: Outline, rewrites: Rewrites, breaks: [Breaks]) -> Text {
-  out: Text = if outline.whole is :page { "<!doctype html>" } else { "" }
-  var writer = Writer { outline, rewrites, breaks, out }
-  writer.write_item(0)
-  writer.out
+internal fn write(plan: Plan) -> Text {
+  proved require plan.outline.is_tree()
+
+  claim result.bytes == html_of(plan)
+
+  var out: Text = if plan.outline.whole is :page { "<!doctype html>" } else { "" }
+  plan.write_children(edit out, 0)
+  out
 }
 
 // allow(may-not-terminate): it follows the outline, whose depth was limited when it was made.
-fn Writer.write_item(edit self, at: Size) {
-  match @outline.items[at].content {
-    :top => @write_children(at)
-    :text(text) => add_escaped(edit @out, text)
-    :element(element) => @write_element(at, element)
+fn Plan.write_children(self, edit out: Text, parent: Size) {
+  proved require @outline.is_tree(), parent < @outline.items.size
+  spec html = html_between(self, parent + 1, @outline.items[parent].end)
+
+  claim out.bytes == (old out).bytes + html
+
+  end = @outline.items[parent].end
+  var at = parent + 1
+  while at < end {
+    invariant parent < at <= end
+    invariant out.bytes + html_between(self, at, end) == (old out).bytes + html
+
+    if @breaks[at].before_start { @break_line(edit out, at) }
+    match @outline.items[at].content {
+      :top => {}
+      :text(text) => add_escaped(edit out, text)
+      :element(element) => @write_element(edit out, at, element)
+    }
+
+    at = @outline.items[at].end
   }
 }
 
-fn Writer.write_element(edit self, at: Size, element: Element) {
-  @out.add("<{element.tag.name}")
-  @write_attributes(at, element)
-  @out.push('>')
+fn Plan.write_element(self, edit out: Text, at: Size, element: Element) {
+  proved require @outline.is_tree(), at < @outline.items.size
+  proved require @outline.items[at].content is :element(own) and identical(own, element)
+
+  claim out.bytes == (old out).bytes + html_at(self, at)
+
+  out.add("<{element.tag.name}")
+  @write_attributes(edit out, at, element)
+  out.push('>')
   if element.tag.holds is :void { return }
 
   // A browser drops a line feed that comes straight after these tags, so it's given a spare.
-  if element.tag is :pre | :textarea and starts_with_line_feed(@outline, at) { @out.push('\n') }
-  if element.code is some(code) { @out.add(code.text) }
-  @write_children(at)
-  @out.add("</{element.tag.name}>")
-}
-
-fn Writer.write_children(edit self, parent: Size) {
-  for child in @outline.children(parent) {
-    if @breaks[child].before_start { @break_line(child) }
-    @write_item(child)
-  }
-
-  if @breaks[parent].before_end { @break_line(parent) }
+  if element.tag is :pre | :textarea and @starts_with_line_feed(at) { out.push('\n') }
+  if element.code is some(code) { out.add(code.text) }
+  @write_children(edit out, at)
+  if @breaks[at].before_end { @break_line(edit out, at) }
+  out.add("</{element.tag.name}>")
 }
 
 // Starts a line for one of the tags of the item at `at`.
-fn Writer.break_line(edit self, at: Size) {
-  @out.push('\n')
-  for _ in @outline.whole.depth..@outline.items[at].depth { @out.add("  ") }
+fn Plan.break_line(self, edit out: Text, at: Size) {
+  proved require at < @outline.items.size
+
+  claim out.bytes == (old out).bytes + new_line(self, at)
+
+  out.push('\n')
+  for _ in @outline.whole.depth..@outline.items[at].depth { out.add("  ") }
 }
 
-fn Writer.write_attributes(edit self, at: Size, element: Element) {
+fn Plan.write_attributes(self, edit out: Text, at: Size, element: Element) {
+  claim out.bytes == (old out).bytes + attributes_html(self, at, element, element.attributes.size)
+
   for index, attribute in element.attributes {
+    invariant out.bytes == (old out).bytes + attributes_html(self, at, element, index)
+
     name = attribute.name.text
     if not is_list(element.tag, attribute.name) {
-      write_attribute(edit @out, name, @rewrites.get((at, index)) else attribute.value)
+      write_attribute(edit out, name, @rewrites.get((at, index)) else attribute.value)
     } else if not element.attributes[..index].any(earlier => earlier.name.text == name) {
-      var words = List<Str>()
-      for other_index, other in element.attributes {
-        if other.name.text != name { continue }
-        value: Str = @rewrites.get((at, other_index)) else other.value
-        for word in value.words() { words.push(word) }
-      }
-
-      if not words.is_empty() { write_attribute(edit @out, name, merge(words).join(" ")) }
+      words = @gather_words(at, element, name)
+      if not words.is_empty() { write_attribute(edit out, name, merge(words).join(" ")) }
     }
   }
 }
 
+fn Plan.gather_words(self, at: Size, element: Element, name: Str) -> List<Str> {
+  from self, element
+
+  claim result == words_of(self, at, element, name, element.attributes.size)
+
+  var words = List<Str>()
+  for index, attribute in element.attributes {
+    invariant words == words_of(self, at, element, name, index)
+
+    if attribute.name.text != name { continue }
+    value: Str = @rewrites.get((at, index)) else attribute.value
+    for word in value.words() {
+      invariant words + _rest.remaining() == words_of(self, at, element, name, index + 1)
+
+      words.push(word)
+    }
+  }
+
+  words
+}
+
 fn write_attribute(edit out: Text, name: Str, value: Str) {
+  claim out.bytes == (old out).bytes + " " + name.bytes + "=\"" + escaped(value.bytes) + "\""
+
   out.add(" {name}=\"")
   add_escaped(edit out, value)
   out.push('"')
 }
 
-fn starts_with_line_feed(outline: Outline, parent: Size) -> Bool {
-  for at in parent + 1..outline.items[parent].end {
-    :text(text) = outline.items[at].content else return false
+fn Plan.starts_with_line_feed(self, parent: Size) -> Bool {
+  proved require parent < @outline.items.size
+
+  claim result == leads_with_line_feed(self, parent)
+
+  for at in parent + 1..@outline.items[parent].end {
+    :text(text) = @outline.items[at].content else return false
     if not text.is_empty() { return text.starts_with("\n") }
   }
 
