@@ -64,7 +64,7 @@ spec fn may_hold(outline: Outline, outer: Size, at: Size) -> Bool {
   if at >= outline.items[outer].end { return true }
   match around.tag {
     :a | :button | :form | :label => element.tag != around.tag
-    :p if element.tag is :hr => item.parent < at and outline.tag(item.parent) is some(:select)
+    :p if element.tag is :hr => outline.has_tag(item.parent, :select)
     :p => not ends_paragraph(element.tag)
     else => true
   }

@@ -95,6 +95,10 @@ internal spec fn agree(first: Int, outer: Item, second: Int, inner: Item) -> Boo
     and (inner.parent != first or inner.depth == outer.depth + 1)
 }
 
+internal spec fn Outline.has_tag(self, at: Size, tag: Tag) -> Bool {
+  at < @items.size and @items[at].content is :element(element) and element.tag == tag
+}
+
 internal spec fn Outline.listing(self) -> [Entry] { @items.map(item => entry_of(item)) }
 
 spec fn entry_of(item: Item) -> Entry {

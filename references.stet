@@ -68,11 +68,11 @@ internal spec fn may_mean_top(attribute: Attribute, names: [List<u8>]) -> Bool {
 }
 
 // How this attribute writes an id that it refers to.
-internal spec fn as_reference(attribute: Attribute, id: Str) -> [u8] {
+internal spec fn as_reference(attribute: Attribute, id: [u8]) -> [u8] {
   match attribute.name.role {
-    :map_reference => "#" + id.bytes
-    :address => "#" + id.percent_encode().bytes
-    else => id.bytes
+    :map_reference => "#" + id
+    :address => "#" + id.url_coded()
+    else => id
   }
 }
 
@@ -92,7 +92,7 @@ internal spec fn leads_to(
   any found in 0..outline.items.size {
     can_mean(outline, at, attribute, name, found)
       and ids.assigned(found) is some(assigned)
-      and as_reference(attribute, assigned) == word
+      and as_reference(attribute, assigned.bytes) == word
   }
 }
 
@@ -108,7 +108,7 @@ internal spec fn can_mean(
   require at < outline.items.size
 
   own = outline.items[at].scope
-  if outline.tag(at) is some(:label) and attribute.name.text == "for" {
+  if outline.has_tag(at, :label) and attribute.name.text == "for" {
     return has_name(outline, found, own, name) and has_field_at(outline, found)
   }
 
@@ -186,7 +186,7 @@ internal fn resolve(outline: Outline, ids: Ids) -> Rewrites fails Problem {
 fn rewrite(outline: Outline, ids: Ids, at: Size, tag: Tag, attribute: Attribute) -> Text?
     fails Problem {
   proved require ids.is_sound(outline), at < outline.items.size
-  proved require outline.tag(at) == tag
+  proved require outline.has_tag(at, tag)
 
   claim if succeeds { is_rewritten(outline, ids, at, tag, attribute, result) }
 

@@ -15,6 +15,7 @@ import ./order { check_order }
 import ./outline { Outline, Whole }
 import ./problems
 import ./references
+import ./rules { is_plan_of, is_rendering, keeps_rules, rules_follow }
 import ./tags
 import ./writer { Plan }
 
@@ -98,20 +99,30 @@ pub fn is_safe_link(address: Str) -> Bool {
 
 // Returns a whole document, with its doctype. `root` has to come to one `html` element.
 pub fn render_page(root: Node, layout: Layout = :compact) -> Text fails Problem {
+  claim if succeeds { is_rendering(result, root, :page, layout) }
+
   render(root, :page, layout)
 }
 
 // Returns markup that's fit to be the contents of a `body`.
 pub fn render_part(root: Node, layout: Layout = :compact) -> Text fails Problem {
+  claim if succeeds { is_rendering(result, root, :part, layout) }
+
   render(root, :part, layout)
 }
 
 fn render(root: Node, whole: Whole, layout: Layout) -> Text fails Problem {
+  claim if succeeds { is_rendering(result, root, whole, layout) }
+
   outline = Outline.of(root, whole)
   check_nesting(outline)
   check_order(outline)
   check_attributes(outline)
-  rewrites = references.resolve(outline, Ids.assign(outline))
+  assigned = Ids.assign(outline)
+  rewrites = references.resolve(outline, assigned)
   breaks = indenting.find_breaks(outline, layout)
-  writer.write(Plan { outline, rewrites, breaks })
+  plan = Plan { outline, rewrites, breaks }
+  proof rules_follow(plan, assigned)
+  prove is_plan_of(plan, root, whole) and keeps_rules(plan, layout)
+  writer.write(plan)
 }
