@@ -8,6 +8,7 @@ import ./listing { listing_of }
 import ./nesting { has_no_known_misnesting, keeps_text_apart }
 import ./nodes { Attribute, Element, Node }
 import ./outline { Whole }
+import ./reading { is_read_as_planned, is_within_model }
 import ./references {
   as_reference, can_mean, has_field_at, is_resolved, is_rewritten, has_one_field, may_mean_top,
   names_in,
@@ -32,6 +33,7 @@ internal spec fn is_plan_of(plan: Plan, root: Node, whole: Whole) -> Bool {
 
 internal spec fn keeps_rules(plan: Plan, layout: Layout) -> Bool {
   keeps_text_apart(plan.outline)
+    and (is_read_as_planned(plan) or not is_within_model(plan))
     and has_no_outside_code(plan.outline)
     and has_no_known_misnesting(plan.outline)
     and has_unique_ids(plan)

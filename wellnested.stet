@@ -14,6 +14,7 @@ import ./nodes { Element }
 import ./order { check_order }
 import ./outline { Outline, Whole }
 import ./problems
+import ./reading { reads_as_planned }
 import ./references
 import ./rules { is_plan_of, is_rendering, keeps_rules, rules_follow }
 import ./tags
@@ -123,6 +124,7 @@ fn render(root: Node, whole: Whole, layout: Layout) -> Text fails Problem {
   breaks = indenting.find_breaks(outline, layout)
   plan = Plan { outline, rewrites, breaks }
   proof rules_follow(plan, assigned)
+  proof reads_as_planned(plan)
   prove is_plan_of(plan, root, whole) and keeps_rules(plan, layout)
   writer.write(plan)
 }
