@@ -82,6 +82,30 @@ test "each element has just the attributes that the standard gives it" {
   expect own_attributes(tag).words().list().sorted() == expected.sorted()
 }
 
+test "every element has the global attributes of HTML, and the states and properties of ARIA" {
+  common = """
+    accesskey autocapitalize autocorrect autofocus class contenteditable dir draggable enterkeyhint
+    hidden id inert inputmode is itemid itemprop itemref itemscope itemtype lang nonce popover role
+    slot spellcheck style tabindex title translate writingsuggestions
+    """
+
+  // These are ARIA's groups: widgets, live regions, relationships and the rest.
+  aria = """
+    autocomplete checked disabled errormessage expanded haspopup hidden invalid label level modal
+    multiline multiselectable orientation placeholder pressed readonly required selected sort
+    valuemax valuemin valuenow valuetext
+    atomic busy live relevant
+    activedescendant colcount colindex colindextext colspan controls describedby details flowto
+    labelledby owns posinset rowcount rowindex rowindextext rowspan setsize
+    braillelabel brailleroledescription current description keyshortcuts roledescription
+    """
+
+  expect common.words().all(name => is_global(name))
+  expect aria.words().all(name => is_global("aria-{name}"))
+  expect not elements_by_attribute.lines()
+    .any(line => line.cut(':').0.words().any(name => is_global(name)))
+}
+
 test "no other attribute is taken for a list, a reference, an address or code" {
   var names = global_attributes.words().map(name => "{name}")
   names.append(aria_attributes.words().map(name => "aria-{name}"))

@@ -14,6 +14,8 @@ test "a page is one html, with a head that has a title and then a body" {
   expect page_outcome(holding(:html, [:head, :body])) == "html > head: this needs a child title"
   expect page_outcome(page([el(:title)], []))
     == "html > head > title[2]: its parent may have only one of these"
+  expect page_outcome(page([el(:base), el(:base)], []))
+    == "html > head > base[2]: its parent may have only one of these"
 }
 
 test "a table's parts come in order" {

@@ -77,6 +77,10 @@ test "a link may use any of the safe schemes" {
   expect is_safe_link("{each("http", "https", "mailto", "tel", "sms")}:1")
 }
 
+test "a scheme that isn't listed is refused, whichever characters it has" {
+  expect not is_safe_link(each("view-source:x", "web+app:x", "ms.app:x", "s3:x", "httpx:x"))
+}
+
 test "every event handler takes only code" {
   given = each(attribute("onerror", ""), attribute("onpointerdown", "x"), flag("onfuture-event"))
   expect render_part(element(:img, [given])) fails Problem { reason: :needs_code(_), .. }
@@ -101,7 +105,13 @@ expect is_accepted(element(:img, [attribute("src", "data:image/png;base64,AAAA")
 expect is_accepted(element(:a, [trusted("href", "magnet:?xt=1")]))
 
 test "only the programmer can take scripts from another site" {
-  address = each("https://a.test/x.js", "//a.test/x.js", " /\t\\a.test/x.js")
+  address = each(
+    "https://a.test/x.js",
+    "//a.test/x.js",
+    " /\t\\a.test/x.js",
+    "\\/a.test/x.js",
+    "\\\\a.test/x.js",
+  )
   expect not is_accepted(element(:script, [attribute("src", address)]))
   expect page_outcome(page([element(:base, [attribute("href", address)])], []))
     == "html > head > base: the address in href isn't safe"
