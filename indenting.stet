@@ -77,10 +77,10 @@ internal fn find_breaks(outline: Outline, layout: Layout) -> List<Breaks> {
 
   items = outline.items
   spread = find_spread(items, layout)
+
+  // If an item is spread then so is its parent, and so are all that are around it.
   prove every at in 0..items.size {
     if spread[at] { is_outside_text(items, at) }
-  } by {
-    spread_is_outside_text(outline, spread, at)
   }
 
   var breaks = List.filled(items.size, Breaks {})
@@ -104,23 +104,6 @@ internal fn find_breaks(outline: Outline, layout: Layout) -> List<Breaks> {
   }
 
   breaks
-}
-
-proof fn spread_is_outside_text(outline: Outline, spread: [Bool], at: Size) {
-  require outline.is_tree(), spread.size == outline.items.size, at < spread.size
-  require every i, item in outline.items {
-    if spread[i] {
-      holds_no_text(outline.items, i) and (item.content is :top or spread[item.parent])
-    }
-  }
-
-  decreases at
-
-  claim if spread[at] { is_outside_text(outline.items, at) }
-
-  if at > 0 {
-    spread_is_outside_text(outline, spread, outline.items[at].parent)
-  }
 }
 
 // Returns whether each item is spread.
@@ -150,10 +133,6 @@ fn find_spread(items: [Item], layout: Layout) -> List<Bool> {
 
   var spread = List<Bool>()
   for at, item in items {
-    invariant every i in 0..at {
-      if spread[i] { holds_no_text(items, i) }
-    }
-
     invariant every i in 0..at {
       if spread[i] and items[i].content is not :top {
         items[i].parent < i and spread[items[i].parent]

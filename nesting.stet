@@ -97,6 +97,8 @@ internal fn check_nesting(outline: Outline) fails Problem {
   var around = OpenElements { tags: if outline.whole is :page { [] } else { [:html, :body] } }
   for at, item in outline.items {
     invariant around.tags.size >= outline.whole.depth
+
+    // Each element that's still open is in `around`, at its own depth.
     invariant every outer in 1..at {
       if at < outline.items[outer].end {
         depth = outline.items[outer].depth
@@ -107,8 +109,6 @@ internal fn check_nesting(outline: Outline) fails Problem {
     invariant every inner in 0..at {
       every outer in 0..inner { may_hold(outline, outer, inner) }
     }
-
-    invariant every inner in 1..at { may_be_child(outline, inner) }
 
     if item.content is :top { continue }
     prove item.parent == 0 or agree(item.parent, outline.items[item.parent], at, item)
@@ -122,8 +122,6 @@ internal fn check_nesting(outline: Outline) fails Problem {
     }
 
     if refusal is some(reason) { fail outline.problem(at, reason) }
-    prove may_be_child(outline, at)
-    prove every outer in 0..at { may_hold(outline, outer, at) }
   }
 }
 

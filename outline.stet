@@ -202,21 +202,9 @@ fn Outline.add(edit self, node: Node, outer: Position) fails Problem {
       inner.waypoint = @items[at].waypoint
       inner.element_depth += 1
       @add_all(element.children, inner)
-      spec open = @items
       @items[at].end = @items.size
-      proof closing_makes_a_forest(open, @items, at, outer.parent, outer.element_depth)
     }
   }
-}
-
-proof fn closing_makes_a_forest(open: [Item], closed: [Item], at: Int, parent: Int, depth: Int) {
-  require 0 <= parent < at < open.size, closed.size == open.size
-  require is_forest(open, at + 1, at, depth + 1)
-  require every i in at + 1..open.size { identical(closed[i], open[i]) }
-  require closed[at].content is :element(_), closed[at].end == open.size
-  require closed[at].parent == parent, closed[at].depth == depth
-
-  claim is_forest(closed, at, parent, depth)
 }
 
 fn Outline.add_all(edit self, nodes: [Node], position: Position) fails Problem {
@@ -238,11 +226,9 @@ fn Outline.add_all(edit self, nodes: [Node], position: Position) fails Problem {
   claim (old @scopes).is_prefix_of(@scopes)
 
   for done, node in nodes {
+    // The outline has grown by just the entries and the copies of the nodes that are done.
     invariant identical(@listing(), (old self).listing() + entries_of_first(nodes, done, place))
-    invariant (old @items).is_prefix_of(@items)
-    invariant is_forest(@items, place.at, place.parent, place.depth)
     invariant @scopes.size == (old @scopes).size + copies_in(nodes, done)
-    invariant (old @scopes).is_prefix_of(@scopes)
 
     @add(node, position)
   }

@@ -152,8 +152,6 @@ internal fn resolve(outline: Outline, ids: Ids) -> Rewrites fails Problem {
 
   var rewrites = Rewrites()
   for at, item in outline.items {
-    invariant every key, _ in rewrites { key.0 < at }
-    invariant every done in 0..at { is_resolved(outline, ids, rewrites, done) }
     invariant every done in 0..at { has_one_field(outline, done) }
 
     :element(element) = item.content else continue

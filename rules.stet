@@ -25,13 +25,13 @@ internal spec fn is_rendering(html: Str, root: Node, whole: Whole, layout: Layou
   }
 }
 
-internal spec fn is_plan_of(plan: Plan, root: Node, whole: Whole) -> Bool {
+spec fn is_plan_of(plan: Plan, root: Node, whole: Whole) -> Bool {
   plan.outline.whole == whole
     and identical(plan.outline.listing(), listing_of(root, whole.depth))
     and plan.outline.is_tree()
 }
 
-internal spec fn keeps_rules(plan: Plan, layout: Layout) -> Bool {
+spec fn keeps_rules(plan: Plan, layout: Layout) -> Bool {
   keeps_text_apart(plan.outline)
     and (is_read_as_planned(plan) or not is_within_model(plan))
     and has_no_outside_code(plan.outline)

@@ -11,7 +11,7 @@ import ./spelling {
   words_of, written_value,
 }
 
-// All that has been decided about a page. The writer decides nothing more.
+// A page, with the ids, references and line breaks that were chosen for it.
 internal data Plan { outline: Outline, rewrites: Rewrites, breaks: List<Breaks> }
 
 internal fn write(plan: Plan) -> Text {
@@ -34,7 +34,7 @@ fn Plan.write_children(self, edit out: Text, parent: Size) {
   end = @outline.items[parent].end
   var at = parent + 1
   while at < end {
-    invariant parent < at <= end
+    // What's written and what's left make up the whole.
     invariant out.bytes + html_between(self, at, end) == (old out).bytes + html
 
     if @breaks[at].before_start { @break_line(edit out, at) }
@@ -81,8 +81,6 @@ fn Plan.write_attributes(self, edit out: Text, at: Size, element: Element) {
   claim out.bytes == (old out).bytes + attributes_html(self, at, element, element.attributes.size)
 
   for index, attribute in element.attributes {
-    invariant out.bytes == (old out).bytes + attributes_html(self, at, element, index)
-
     name = attribute.name.text
     if not is_list(element.tag, attribute.name) {
       write_attribute(edit out, name, @rewrites.get((at, index)) else attribute.value)

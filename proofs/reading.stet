@@ -107,7 +107,6 @@ proof fn read_attributes(plan: Plan, before: [u8], at: Size, element: Element, c
 proof fn escaping_leaves_no_markup(text: [u8]) {
   claim not escaped(text).has('<') and not escaped(text).has('"')
 
-  html_reads_back(text)
   html_reads_back(text.replace("\0", "\u{fffd}"))
 }
 

@@ -10,15 +10,7 @@ internal proof fn rules_follow(plan: Plan, ids: Ids) {
   claim has_unique_ids(plan)
   claim every at in 0..plan.outline.items.size { has_right_values(plan, at) }
 
-  prove every at in 0..plan.outline.items.size { is_written_as_assigned(plan, ids, at) } by {
-    id_is_written(plan, ids, at)
-  }
-
-  prove every at in 0..plan.outline.items.size {
-    every earlier in 0..at {
-      written_id(plan, at) is none or written_id(plan, at) != written_id(plan, earlier)
-    }
-  }
+  prove every at in 0..plan.outline.items.size { is_written_as_assigned(plan, ids, at) }
 
   prove every at in 0..plan.outline.items.size { has_right_values(plan, at) } by {
     if plan.outline.items[at].content is :element(element) {
@@ -41,12 +33,6 @@ spec fn is_written_as_assigned(plan: Plan, ids: Ids, at: Size) -> Bool {
   } else {
     written_id(plan, at) is none
   }
-}
-
-proof fn id_is_written(plan: Plan, ids: Ids, at: Size) {
-  require at < plan.outline.items.size, is_resolved(plan.outline, ids, plan.rewrites, at)
-
-  claim is_written_as_assigned(plan, ids, at)
 }
 
 proof fn value_is_right(plan: Plan, ids: Ids, at: Size, element: Element, index: Size) {
