@@ -42,7 +42,8 @@
 - A reference is only looked for in its own copy, or with `on_page` among the page's ids. `form`,
   `list`, `headers`, `usemap` and `popovertarget` have to lead to the right kind of element, and
   `usemap` goes by the map's id. An `href` of `#` or `#top` needs no target.
-- A label has to name a field or hold one, and may hold no other.
+- A label has to name a field or hold one, and may hold no other. A label with no `for` may hold a
+  field that came through a slot or another fragment.
 - Indenting is by two spaces, with no line break at the end. It leaves alone all that's below an
   element with text as a child. A `dialog` doesn't count as a block, and nor does an element with
   `hidden`, `popover` or `contenteditable`, or whose `style` mentions `white-space`, `display`,

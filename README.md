@@ -57,14 +57,29 @@ only checked for ids and unsafe addresses. So keep visitors' text out of `style`
 script or a style sheet, a refresh in a `meta`, and any `data-` attribute that your scripts run.
 
 ## What's proved, and what's tested
-Each proof is about one stage. Turning the tree into those stages' input, and writing tags from
-their answers, is only tested.
+The proofs are about the HTML that `render_page` and `render_part` return, for any tree and either
+layout. It's exactly that tree's tags, attributes, code and text, in order, apart from the changes
+below, a page's doctype and the spare line feed that a `pre` or a `textarea` may need. rules.stet
+states the rules, listing.stet says which copy of a fragment each node is in, and spelling.stet
+gives the bytes.
 
 | Rule | Proved | Only tested |
 |-|-|-|
-| Text stays text | Escaped text has no angle bracket or quote, and decodes to what was given, unless it had a NUL. | That all text and values are escaped, and that unsafe addresses and event handlers are refused. The compiler holds attribute names and code to literals. |
-| A browser keeps the tree | Given the elements around it, no link, button, form or label is accepted inside another of its kind, and no table, list, heading or other block inside a paragraph, at any depth. An `hr` in a `select` is the one exception. | The rest of the table, the order of children, the paths, and that good pages are accepted. Short chains of tags and random pages are compared with a model of a browser's parser. No real browser has been tried. |
-| Ids are unique | No two elements are assigned the same id. | That each is written with the id it was assigned. |
-| Labels find their field | A name in a reference leads to an element that was given that name. For a label's `for` in a fragment, that element is in the same copy. | Which copy each node is in, that the target is a field, and labels that hold their field. |
-| Indenting leaves text alone | The elements chosen for line breaks have no text as a child, aren't inline or `pre`, and aren't below any of those. No break is chosen between two inline elements, except in the head. | That the writer breaks lines only there, which tags are inline, and the care taken over hidden and styled blocks. |
-| Classes are merged | Merging a list of words keeps each once, and adds none. | Gathering an element's words, and their order. |
+| Text stays text | Every text and value is escaped. Escaped text has no angle bracket or quote, and decodes to what was given, unless it had a NUL. An attribute's name is a plain word. No text is written in a `script`, a `style` or an `iframe`. An event handler or a `srcdoc` has to be `trusted`, and so does an address that `is_safe_address` refuses. | Which addresses `is_safe_address` refuses. That a misspelled name, a name or code that isn't a literal, and code that could end its element all stop the build, which test/misuse.sh tries. |
+| A browser reads what was meant | In a part, Stet's model of a browser's tokenizer finds just the tags and attributes that were meant. That leaves out a part with a `script`, `iframe`, `textarea` or `noscript`, or with `_`, `.` or `:` in an attribute's name. | The same for whole pages and those parts, by reading random pages back with a tokenizer. |
+| A browser keeps the tree | No link, button, form or label is inside another of its kind, and no table, list, heading or other block is inside a paragraph, at any depth. An `hr` in a `select` is the one exception. | The rest of the table, the order of children, the limits on depth and the paths. Short chains of tags and short lists of children are compared with a model of the standard, for what's accepted as well as what's refused. Those chains and random pages are compared with a model of a browser's tree building. |
+| Ids are unique | No two elements are written with the same id. | How an id is spelled, including that the page's are kept as they are, and that a repeated one is refused. |
+| Labels find their field | A label's `for` is written as the id of a field that was given that name in the same copy. A label outside every fragment may also name a field whose id is `on_page`. Every label names a field or holds one, and holds no other. | Telling that an `input` is hidden, and so isn't a field. |
+| References find their target | Each name in a reference is replaced by the id of an element that was given that name in the same copy, or in the page if it's `on_page`. An `href` of `#` or `#top` may be left as it is. Any other value is kept. | Which attributes are references or lists, which characters of an address a browser ignores, and that the target is the right kind of element. |
+| Indenting leaves text alone | A line is only broken at the edge of a block, or in the head. None is broken at any depth in an element that has text as a child, or is inline, preformatted, hidden, editable or `unindented`. Compact HTML gets no breaks. | Which tags are inline, which `style` values stop an element counting as a block, and that lines are broken at all. |
+| Classes are merged | An element's lists of one name are written as one, which has each of their words once, in the order they first appear. | That `class` is such a list. |
+
+The proofs stop in three places:
+- They say nothing of a call that fails or panics. That a good page is accepted is only tested.
+  Indexes and sums that aren't proved safe are checked at run time.
+- They begin at the finished tree. The calls that build it, such as `element`, `flag`, `trusted`,
+  `with_class` and `unindented`, are only tested, and so is looking an attribute up by its name.
+- They know nothing of your style sheets or scripts.
+
+The tables, and the tests' models of them, were written without a copy of the HTML standard at hand.
+No real browser has been tried.

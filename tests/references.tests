@@ -39,6 +39,8 @@ test "a label finds a field that was passed through another fragment's slot" {
 test "a label has exactly one field" {
   expect is_accepted(el(:label, [text("Name"), el(:b, [el(:input)])]))
   expect is_accepted(label("x", [input("x")]))
+  expect is_accepted(fragment("f", [el(:label, [slot([input("x")])])]))
+  expect is_accepted(el(:label, [fragment("f", [input("x")])]))
   expect outcome(el(:label)) == "label: this label neither names a field nor holds one"
   expect outcome(el(:label, [el(:input), el(:input)]))
     == "label > input[2]: the label around this is for another field"
