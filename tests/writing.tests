@@ -1,5 +1,5 @@
 import html
-import wellnested { Node, Problem, Tag, group, render_page, render_part, text }
+import wellnested { Node, Problem, Tag, attribute, element, group, render_page, render_part, text }
 import ./helpers { el, outcome }
 
 test "a page has a doctype, and a void element has no end tag" {
@@ -21,6 +21,18 @@ test "text never becomes a tag, and reads back as itself" (first: Text, second: 
 
   expect tags == 2
   expect read == ".{first}{second}".replace("\0", "\u{fffd}")
+}
+
+// In ISO-2022-JP, all that's between these two sequences is Japanese text, including the quote that
+// ends the first value. So `onerror` would become an attribute.
+test "text can't switch a browser to another character set" {
+  nodes = [
+    element(:img, [attribute("alt", "\u{1b}$B")]),
+    text("\u{1b}(B"),
+    element(:img, [attribute("alt", " onerror=go() ")]),
+  ]
+
+  expect outcome(group(nodes)) == `<img alt="&#27;$B">&#27;(B<img alt=" onerror=go() ">`
 }
 
 test "a leading line feed survives in pre and textarea" {
