@@ -33,8 +33,8 @@
 - An address may be relative, or use http, https, mailto, tel or sms, and an `img` may have a
   `data:image/` one. That of a `script` or a `base` has to stay on the site. `trusted` lifts these.
 - Code can't contain `</script`, `</style`, `</noscript` or `<!--`.
-- A NUL in text or a value is written as U+FFFD. A line feed at the start of a `pre` or a `textarea`
-  is doubled in both layouts, because a browser drops one.
+- A NUL in text or a value is written as U+FFFD, and an ESC as `&#27;`. A line feed at the start of
+  a `pre` or a `textarea` is doubled in both layouts, because a browser drops one.
 - An id can't be empty, or have a space or any character below it, and nor can the name of a
   fragment that has ids. A generated id that's already taken gets `_` added until it's free.
 - Copies are numbered from 1 for each fragment name, in the order of the page. A `name` attribute is

@@ -23,6 +23,12 @@ test "text never becomes a tag, and reads back as itself" (first: Text, second: 
   expect read == ".{first}{second}".replace("\0", "\u{fffd}")
 }
 
+test "an ESC reads back as itself, whatever is around it" (before: Text, after: Text) {
+  given = "{before}\u{1b}{after}"
+  source = render_part(element(:img, [attribute("alt", given)]))
+  expect html.tokens(source) is [:start(tag)] and tag.get("alt") == given.replace("\0", "\u{fffd}")
+}
+
 // In ISO-2022-JP, all that's between these two sequences is Japanese text, including the quote that
 // ends the first value. So `onerror` would become an attribute.
 test "text can't switch a browser to another character set" {
