@@ -59,6 +59,8 @@ test "a block that may not be shown as one doesn't separate its neighbors" {
     element(:div, [attribute("style", "top: 0; position: absolute")]),
     element(:div, [attribute("style", "all: unset")]),
     element(:div, [attribute("style", "color: red; ALL :initial")]),
+    element(:div, [attribute("style", "/* reset */ all: unset")]),
+    element(:div, [attribute("style", `d\69splay: inline`)]),
     element(:meta, [attribute("itemprop", "x")]),
     el(:dialog),
     el(:div).unindented(),
