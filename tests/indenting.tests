@@ -69,6 +69,40 @@ test "a block that may not be shown as one doesn't separate its neighbors" {
   expect is_left_alone(el(:div, [el(:b), between, el(:b)]))
 }
 
+// Each of these takes a block out of the flow, makes it inline or has it keep its whitespace.
+table Declaration | property: Str          | value: Str {
+  display         | "display"              | "inline"
+  float           | "float"                | "left"
+  position        | "position"             | "absolute"
+  reset           | "all"                  | "unset"
+  spaces          | "white-space"          | "pre"
+  collapse        | "white-space-collapse" | "preserve"
+  editable        | "-webkit-user-modify"  | "read-write-plaintext-only"
+}
+
+// Returns the ways of writing a property's name that CSS takes for the same.
+fn spellings_of(name: Str) -> List<Text> {
+  var spellings: List<Text> = [name, name.upper_ascii()]
+  for at, letter in name.bytes {
+    spellings.push("{name[..at]}\\{Int(letter).hex(6)}{name[at + 1..]}")
+  }
+
+  spellings
+}
+
+test "a style that changes the flow is noticed, however CSS lets it be written" {
+  declaration = each(Declaration.all)
+  for name in spellings_of(declaration.property) {
+    for earlier in ["", "color: red;", "background: url(a:b;c);"] {
+      for gap in ["", " \t\r\n\u{c}", "/**/", "/* a; b: c */"] {
+        style = "{earlier}{gap}{name}{gap}:{gap}{declaration.value}"
+        block = element(:div, [attribute("style", style)], [el(:p)])
+        expect (style, is_left_alone(el(:div, [el(:b), block, el(:b)]))) == (style, true)
+      }
+    }
+  }
+}
+
 expect not is_left_alone(element(:div, [attribute("style", "font-size: small")], [el(:p)]))
 
 test "a block that may keep its whitespace is left alone" {
