@@ -47,4 +47,4 @@
 - Indenting is by two spaces, with no line break at the end. It leaves alone all that's below an
   element with text as a child. A `dialog` doesn't count as a block, and nor does an element with
   `hidden`, `popover` or `contenteditable`, or whose `style` mentions `white-space`, `display`,
-  `float` or `position`, or sets `all`.
+  `float`, `position` or `user-modify`, sets `all`, or has a comment or a backslash.

@@ -173,7 +173,10 @@ fn is_block(element: Element) -> Bool {
 
 // Setting `all` resets `display` too. Only a whole name counts there, since "small" has it as well.
 fn may_change_flow(style: Str) -> Bool {
+  // An escape or a comment could hide any name from the search below.
+  if style.has('\\') or style.contains("/*") { return true }
+
   lower = style.lower_ascii()
-  ["white-space", "display", "float", "position"].any(property => lower.contains(property))
+  ["white-space", "display", "float", "position", "user-modify"].any(name => lower.contains(name))
     or lower.split(';').any(declaration => declaration.cut(':').0.trim() == "all")
 }
