@@ -188,6 +188,11 @@ test "a link within the page is a reference" {
   expect outcome(fragment("f", [link("#top"), input("top")])).starts_with(`<a href="#f-1-top">`)
 }
 
+test "a form that comes back to its own id does so in each copy" {
+  form = element(:form, [id("x"), attribute("action", "#x")])
+  expect outcome(fragment("f", [form])) == `<form id="f-1-x" action="#f-1-x"></form>`
+}
+
 test "an image finds its map, and then can't be in a link" {
   image = element(:img, [attribute("usemap", "#m")])
   expect outcome(fragment("f", [image, element(:map, [id("m")])]))
