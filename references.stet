@@ -53,11 +53,7 @@ internal spec fn names_in(tag: Tag, attribute: Attribute) -> List<List<u8>>? {
       [given.bytes]
     }
     :map_reference => [given.trim_prefix("#").bytes]
-    :address => if tag is :a | :area and as_read(given).strip_prefix("#") is some(name) {
-      [name.bytes]
-    } else {
-      none
-    }
+    :address => if as_read(given).strip_prefix("#") is some(name) { [name.bytes] } else { none }
   }
 }
 

@@ -129,6 +129,10 @@ test "each attribute that names one id follows it" {
   follows_its_target(:img, "usemap", attribute("usemap", "#x"), "#")
   follows_its_target(:a, "href", attribute("href", "#x"), "#")
   follows_its_target(:area, "href", attribute("href", "#x"), "#")
+  follows_its_target(:link, "href", attribute("href", "#x"), "#")
+  follows_its_target(:form, "action", attribute("action", "#x"), "#")
+  follows_its_target(:button, "formaction", attribute("formaction", "#x"), "#")
+  follows_its_target(:q, "cite", attribute("cite", "#x"), "#")
 }
 
 // Only a list may have the same name twice.

@@ -73,6 +73,14 @@ test "every address of every element is checked" {
   for safe in pages_with("/a?b#c") { expect render_page(safe).contains(`="/a?b#c"`) }
 }
 
+test "any address that begins with # has to name an id" {
+  for dangling in pages_with("#x") {
+    expect render_page(dangling) fails Problem { reason: :unknown_id("x"), .. }
+  }
+
+  for to_top in pages_with("#") { expect render_page(to_top).contains(`="#"`) }
+}
+
 test "a link may use any of the safe schemes" {
   expect is_safe_link("{each("http", "https", "mailto", "tel", "sms")}:1")
 }
