@@ -41,7 +41,10 @@
   never rewritten, so copies of a radio group need different names.
 - A reference is only looked for in its own copy, or with `on_page` among the page's ids. `form`,
   `list`, `headers`, `usemap` and `popovertarget` have to lead to the right kind of element, and
-  `usemap` goes by the map's id. An `href` of `#` or `#top` needs no target.
+  `usemap` goes by the map's id.
+- Any address that begins with `#` is a reference, in an `action` or a `cite` as in an `href`, and
+  even if it's `trusted`. Only `#` and `#top` need no target. For an id of the page that a form leads
+  to, give the path too, as in `/search#results`.
 - A label has to name a field or hold one, and may hold no other. A label with no `for` may hold a
   field that came through a slot or another fragment.
 - Indenting is by two spaces, with no line break at the end. It leaves alone all that's below an

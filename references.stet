@@ -195,7 +195,6 @@ fn rewrite(outline: Outline, ids: Ids, at: Size, tag: Tag, attribute: Attribute)
     :map_reference =>
       "#{ids.of(target(outline, ids, at, attribute, attribute.value.trim_prefix("#")))}"
     :address => {
-      if tag is not :a | :area { return none }
       address = as_read(attribute.value)
       name = try address.strip_prefix("#")
 
