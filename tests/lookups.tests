@@ -1,7 +1,8 @@
 // A browser doesn't only compare a reference with ids. These tests check that nothing else on an
 // accepted page can be found in place of the element that was meant.
 
-import wellnested { attribute, element, fragment, group, id }
+import html
+import wellnested { Node, attribute, element, fragment, group, id, render_part }
 import ./helpers { is_accepted }
 
 test "a link isn't taken to an id that's spelled like its encoded name" {
@@ -15,4 +16,69 @@ test "an image isn't given an earlier map that has its map's id as a name" {
     element(:map, [id("m"), attribute("name", "m")]),
   ]
   expect not is_accepted(group([fragment("f", mapped), group(mapped)]))
+}
+
+// The standard's "indicated part": an id as the address spells it, or else as that decodes.
+fn link_target(tags: [html.Tag], address: Str) -> Size? {
+  name = address.trim_prefix("#")
+  tags.find_where(tag => tag.get("id") == name)
+    else tags.find_where(tag => tag.get("id") == (name.percent_decode() else name))
+}
+
+// The standard's "hash-name reference": the first map with that id or that name.
+fn map_target(tags: [html.Tag], reference: Str) -> Size? {
+  name = reference.trim_prefix("#")
+  tags.find_where(tag => tag.name == "map" and (tag.get("id") == name or tag.get("name") == name))
+}
+
+fn start_tags(source: Str) -> List<html.Tag> {
+  var tags = List<html.Tag>()
+  for token in html.tokens(source) {
+    if token is :start(tag) { tags.push(tag) }
+  }
+
+  tags
+}
+
+// Whether ids are unique, and each reference leads to the element whose title is "meant".
+fn is_followed_rightly(source: Str) -> Bool {
+  tags = start_tags(source)
+  ids = tags.filter_map(tag => tag.get("id"))
+  meant = tags.find_where(tag => tag.get("title") == "meant")
+  Set.of(ids).size == ids.size
+    and tags.all(tag => tag.get("href") is not some(address) or link_target(tags, address) == meant)
+    and tags.all(tag => tag.get("usemap") is not some(name) or map_target(tags, name) == meant)
+}
+
+// A refusal is only right if the two nodes would go wrong when they're rendered apart and joined.
+fn check_together(first: Node, second: Node) {
+  source = render_part(group([first, second])) catch _ {
+    expect not is_followed_rightly(render_part(first) + render_part(second))
+    return
+  }
+
+  expect is_followed_rightly(source)
+}
+
+// These are spelled like each other once they're encoded, or once a fragment's prefix is added.
+const spellings: List<Text> = ["a", "é", "%C3%A9", "%25C3%25A9", "f-1-a", "f-1-%C3%A9"]
+
+test "a page is accepted just if a browser follows its references to what was meant" {
+  meant = each(spellings)
+  referrer = each(
+    element(:a, [attribute("href", "#{meant}")]),
+    element(:img, [attribute("usemap", "#{meant}")]),
+  )
+
+  target = element(:map, [id(meant), attribute("name", meant), attribute("title", "meant")])
+  piece = each(group([referrer, target]), fragment("f", [referrer, target]))
+  spelling = each(spellings)
+  other = each(
+    element(:map, [id(spelling)]),
+    element(:map, [attribute("name", spelling)]),
+    element(:input, [attribute("name", spelling)]),
+  )
+
+  check_together(other, piece)
+  check_together(piece, other)
 }
