@@ -45,6 +45,8 @@
 - Any address that begins with `#` is a reference, in an `action` or a `cite` as in an `href`, and
   even if it's `trusted`. Only `#` and `#top` need no target. For an id of the page that a form leads
   to, give the path too, as in `/search#results`.
+- A page is refused if a browser would find another element in place of a target: an earlier `map`
+  whose `name` is the id that a `usemap` means, or an id that's a link's target percent-encoded.
 - A label has to name a field or hold one, and may hold no other. A label with no `for` may hold a
   field that came through a slot or another fragment.
 - Indenting is by two spaces, with no line break at the end. It leaves alone all that's below an

@@ -6,11 +6,13 @@
 import ./outline { Outline, page_scope }
 import ./problems { Problem }
 
-// Elements are identified by their positions in the outline.
+// Elements are identified by their positions in the outline. `by_map_name` has the first `map` with
+// each `name` attribute, which a browser takes for an id.
 internal type Ids {
   by_element: Map<Size, Text> = Map(),
   by_id: Map<Text, Size> = Map(),
   by_name: Map<(Size, Text), Size> = Map(),
+  by_map_name: Map<Text, Size> = Map(),
 }
   claim every at, id in @by_element { @by_id.get(id) == at }
   claim every _, at in @by_name { @by_element.has(at) }
@@ -53,6 +55,15 @@ internal fn Ids.assign(outline: Outline) -> Ids fails Problem {
   // The ids that have to be written as they are go first, so that the others can avoid them.
   for at in 0..outline.items.size { ids.define(outline, at, :fixed) }
   for at in 0..outline.items.size { ids.define(outline, at, :prefixed) }
+
+  for at, item in outline.items {
+    if item.content is :element(element)
+        and element.tag is :map
+        and element.get("name") is some(name) {
+      _ = ids.by_map_name.get_or_insert(name, at)
+    }
+  }
+
   ids
 }
 
@@ -64,6 +75,19 @@ internal fn Ids.of(self, at: Size) -> Str {
   claim @assigned(at) == result and is_word(result.bytes)
 
   @by_element.get(at) else panic("every element that was given an id has been assigned one")
+}
+
+// Returns the element that a browser would find in place of `target`, when it follows an address.
+// It tries an address as it's written, before it decodes it.
+internal fn Ids.found_instead_by_address(self, target: Size) -> Size? {
+  found = try @by_id.get(@of(target).percent_encode())
+  if found != target { found } else { none }
+}
+
+// The same for a `usemap`, which finds the first map that has that id or that name.
+internal fn Ids.found_instead_by_usemap(self, target: Size) -> Size? {
+  found = try @by_map_name.get(@of(target))
+  if found < target { found } else { none }
 }
 
 type Kind = fixed | prefixed

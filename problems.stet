@@ -26,6 +26,7 @@ pub type Reason =
   | repeated_id(Text)
   | unknown_id(Text)
   | wrong_target(attribute: Text, id: Text)
+  | hides_target(id: Text)
   | label_leaves_fragment
   | label_without_field
   | not_the_labels_field
@@ -70,6 +71,7 @@ fn explain(reason: Reason) -> Text {
     :wrong_target(name, id) => {
       "the attribute {name} can't refer to \"{id}\", which is the wrong kind of element"
     }
+    :hides_target(id) => "a browser would find this in place of the element with the id \"{id}\""
     :label_leaves_fragment => "a label's field has to be in its own fragment"
     :label_without_field => "this label neither names a field nor holds one"
     :not_the_labels_field => "the label around this is for another field"

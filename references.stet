@@ -231,6 +231,13 @@ fn target(outline: Outline, ids: Ids, at: Size, attribute: Attribute, name: Str)
     fail outline.problem(at, :wrong_target(attribute.name.text, name))
   }
 
+  instead = match attribute.name.role {
+    :address => ids.found_instead_by_address(found)
+    :map_reference => ids.found_instead_by_usemap(found)
+    else => none
+  }
+
+  if instead is some(other) { fail outline.problem(other, :hides_target(name)) }
   found
 }
 

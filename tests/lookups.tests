@@ -3,11 +3,12 @@
 
 import html
 import wellnested { Node, attribute, element, fragment, group, id, render_part }
-import ./helpers { is_accepted }
+import ./helpers { outcome }
 
 test "a link isn't taken to an id that's spelled like its encoded name" {
   link = element(:a, [attribute("href", "#a:b")])
-  expect not is_accepted(group([link, element(:p, [id("a:b")]), element(:p, [id("a%3Ab")])]))
+  expect outcome(group([link, element(:p, [id("a:b")]), element(:p, [id("a%3Ab")])]))
+    == `p[2]: a browser would find this in place of the element with the id "a:b"`
 }
 
 test "an image isn't given an earlier map that has its map's id as a name" {
@@ -15,7 +16,8 @@ test "an image isn't given an earlier map that has its map's id as a name" {
     element(:img, [attribute("usemap", "#m")]),
     element(:map, [id("m"), attribute("name", "m")]),
   ]
-  expect not is_accepted(group([fragment("f", mapped), group(mapped)]))
+  expect outcome(group([fragment("f", mapped), group(mapped)]))
+    == `f() > map: a browser would find this in place of the element with the id "m"`
 }
 
 // The standard's "indicated part": an id as the address spells it, or else as that decodes.
