@@ -1,5 +1,5 @@
 import html
-import wellnested { attribute, class, element, flag, group, render_part, text }
+import wellnested { attribute, class, element, flag, group, id, render_part, text }
 import ./helpers { el, is_accepted, outcome }
 
 test "attributes are written in order, and a flag only when it's on" {
@@ -43,6 +43,12 @@ test "merging loses no class and repeats none" (lists: List<List<Word>>) {
   node = element(:hr, lists.map(list => class(list.map(word => word.name).join(" "))))
   expect outcome(node)
     == if expected.is_empty() { "<hr>" } else { "<hr class=\"{expected.join(" ")}\">" }
+}
+
+test "two long runs of lists on one element are merged within the time limit" {
+  lists = List.filled(200_000, class("a")) + List.filled(200_000, attribute("aria-owns", "x"))
+  expect outcome(group([element(:hr, lists), element(:hr, [id("x")])]))
+    == `<hr class="a" aria-owns="x"><hr id="x">`
 }
 
 test "attributes can decide where an element may stand" {
