@@ -3,7 +3,7 @@
 import ./attributes { is_list, merge }
 import ./escape { add_escaped, escaped }
 import ./indenting { Breaks }
-import ./nodes { Element }
+import ./nodes { Attribute, Element }
 import ./outline { Outline }
 import ./references { Rewrites }
 import ./spelling {
@@ -84,11 +84,19 @@ fn Plan.write_attributes(self, edit out: Text, at: Size, element: Element) {
     name = attribute.name.text
     if not is_list(element.tag, attribute.name) {
       write_attribute(edit out, name, @rewrites.get((at, index)) else attribute.value)
-    } else if not element.attributes[..index].any(earlier => earlier.name.text == name) {
+    } else if is_first_of_its_name(element.attributes, index) {
       words = @gather_words(at, element, name)
       if not words.is_empty() { write_attribute(edit out, name, merge(words).join(" ")) }
     }
   }
+}
+
+// This searches backward, so that each of many lists only looks as far as the one before it.
+fn is_first_of_its_name(attributes: [Attribute], index: Size) -> Bool {
+  proved require index < attributes.size
+
+  name = attributes[index].name.text
+  attributes[..index].find_last_where(earlier => earlier.name.text == name) is none
 }
 
 fn Plan.gather_words(self, at: Size, element: Element, name: Str) -> List<Str> {
