@@ -14,9 +14,22 @@ internal data Breaks { before_start: Bool = false, before_end: Bool = false }
 // A line is only broken at the edge of a block, and never within running or preformatted text.
 internal spec fn leaves_text_alone(outline: Outline, breaks: [Breaks]) -> Bool {
   breaks.size == outline.items.size and every at, item in outline.items {
-    (not breaks[at].before_end or is_outside_text(outline.items, at))
+    (not breaks[at].before_end or (is_outside_text(outline.items, at) and spares_body(outline, at)))
       and (not breaks[at].before_start
         or (is_outside_text(outline.items, item.parent) and is_at_edge(outline, at)))
+  }
+}
+
+// A browser moves whitespace from after a body to inside it, so there it counts as the body's own.
+internal spec fn spares_body(outline: Outline, at: Size) -> Bool {
+  opaque
+
+  require at < outline.items.size
+
+  every last, item in outline.items {
+    if item.parent == at and item.end == outline.items[at].end and outline.has_tag(last, :body) {
+      is_outside_text(outline.items, last)
+    }
   }
 }
 
