@@ -7,6 +7,24 @@
   so. A label in a fragment never may, since the spec says "its own copy".
 - **What should an unsafe link do?** The page is refused, with the path to the link. Nothing is
   quietly replaced, so check a visitor's address before you use it.
+- **May a label with no `for` hold a field from a slot or another fragment?** It may, since it can't
+  mean any other field. Reading "its own copy" strictly would refuse it.
+- **Should ids be unique across calls?** They're unique within one. Two parts that are rendered apart
+  can both have `f-1-x`, and neither can refer to an id of the page that it's put in. The alternative
+  is for the caller to pass a prefix and the page's ids.
+- **Should each copy get its own `name`s?** They're kept, since a server reads them, so two copies of
+  a radio group act as one group. The alternative is to rewrite or refuse a repeated one.
+- **Should more values need `trusted`?** Outside text is accepted as a `style`, a `meta` refresh, a
+  style sheet's address on any site, and a script's address on this one, such as an upload's.
+  Requiring a literal would close those, and refuse computed values such as a versioned address.
+- **Should a target that a browser may not reach be refused?** These are accepted: a label or another
+  reference to an element in a `noscript`, which isn't there when scripts run; `headers` that lead to
+  another table; and `#x` on a page whose `base` makes that another page's address.
+- **Is every `#…` an id?** It's taken for one, as it's spelled. So `#/route`, `#:~:text=word` and
+  `#caf%C3%A9` for the id `café` are refused, unless the page's path comes first. The alternative is
+  to let `trusted` lift the check.
+- **Should indenting read style sheets?** It doesn't, even the page's own, so `li { display: inline }`
+  needs `unindented` on the list. The alternative is not to indent a page that has one.
 
 ## Rules that must always hold
 1. What a visitor typed stays text. It never becomes a tag, an attribute or a script.
@@ -38,7 +56,7 @@
 - An id can't be empty, or have a space or any character below it, and nor can the name of a
   fragment that has ids. A generated id that's already taken gets `_` added until it's free.
 - Copies are numbered from 1 for each fragment name, in the order of the page. A `name` attribute is
-  never rewritten, so copies of a radio group need different names.
+  never rewritten.
 - A reference is only looked for in its own copy, or with `on_page` among the page's ids. `form`,
   `list`, `headers`, `usemap` and `popovertarget` have to lead to the right kind of element, and
   `usemap` goes by the map's id.
@@ -47,8 +65,7 @@
   to, give the path too, as in `/search#results`.
 - A page is refused if a browser would find another element in place of a target: an earlier `map`
   whose `name` is the id that a `usemap` means, or an id that's a link's target percent-encoded.
-- A label has to name a field or hold one, and may hold no other. A label with no `for` may hold a
-  field that came through a slot or another fragment.
+- A label has to name a field or hold one, and may hold no other.
 - Indenting is by two spaces, with no line break at the end. It leaves alone all that's below an
   element with text as a child. A `dialog` doesn't count as a block, and nor does an element with
   `hidden`, `popover` or `contenteditable`, or whose `style` mentions `white-space`, `display`,
