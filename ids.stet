@@ -3,6 +3,7 @@
 // The id that a caller gives is a *name*. It belongs to a scope, which is the page or one copy of a
 // fragment. The page's names are written as they are, and a copy's get a prefix.
 
+import ./names { Role }
 import ./outline { Outline, page_scope }
 import ./problems { Problem }
 
@@ -77,17 +78,22 @@ internal fn Ids.of(self, at: Size) -> Str {
   @by_element.get(at) else panic("every element that was given an id has been assigned one")
 }
 
-// Returns the element that a browser would find in place of `target`, when it follows an address.
-// It tries an address as it's written, before it decodes it.
-internal fn Ids.found_instead_by_address(self, target: Size) -> Size? {
-  found = try @by_id.get(@of(target).percent_encode())
-  if found != target { found } else { none }
-}
+// Returns the element that a browser would find in place of `target`, by this kind of reference.
+internal fn Ids.found_instead(self, target: Size, role: Role) -> Size? {
+  match role {
+    // An address is tried as it's written, before it's decoded.
+    :address => if @by_id.get(@of(target).percent_encode()) is some(found) and found != target {
+      return found
+    }
 
-// The same for a `usemap`, which finds the first map that has that id or that name.
-internal fn Ids.found_instead_by_usemap(self, target: Size) -> Size? {
-  found = try @by_map_name.get(@of(target))
-  if found < target { found } else { none }
+    // A `usemap` finds the first map that has that id or that name.
+    :map_reference => if @by_map_name.get(@of(target)) is some(found) and found < target {
+      return found
+    }
+    else => {}
+  }
+
+  none
 }
 
 type Kind = fixed | prefixed

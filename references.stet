@@ -190,7 +190,15 @@ fn rewrite(outline: Outline, ids: Ids, at: Size, tag: Tag, attribute: Attribute)
     :reference | :references => {
       var names: List<Str> = [attribute.value]
       if is_list(tag, attribute.name) { names = attribute.value.words().list() }
-      names.map(name => ids.of(target(outline, ids, at, attribute, name))).join(" ")
+      written = names.map(name => ids.of(target(outline, ids, at, attribute, name)))
+
+      // Each id leads to its target, and joining them keeps them apart.
+      prove every i in 0..names.size {
+        leads_to(outline, ids, at, attribute, names[i].bytes, written[i].bytes)
+      }
+
+      prove written.join(" ").bytes.word_list() == written
+      written.join(" ")
     }
     :map_reference =>
       "#{ids.of(target(outline, ids, at, attribute, attribute.value.trim_prefix("#")))}"
@@ -231,13 +239,10 @@ fn target(outline: Outline, ids: Ids, at: Size, attribute: Attribute, name: Str)
     fail outline.problem(at, :wrong_target(attribute.name.text, name))
   }
 
-  instead = match attribute.name.role {
-    :address => ids.found_instead_by_address(found)
-    :map_reference => ids.found_instead_by_usemap(found)
-    else => none
+  if ids.found_instead(found, attribute.name.role) is some(other) {
+    fail outline.problem(other, :hides_target(name))
   }
 
-  if instead is some(other) { fail outline.problem(other, :hides_target(name)) }
   found
 }
 
