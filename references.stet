@@ -148,6 +148,7 @@ internal fn resolve(outline: Outline, ids: Ids) -> Rewrites fails Problem {
 
   var rewrites = Rewrites()
   for at, item in outline.items {
+    // The labels so far have been checked.
     invariant every done in 0..at { has_one_field(outline, done) }
 
     :element(element) = item.content else continue
