@@ -1,33 +1,16 @@
 # Notes
 
 ## Open questions about the spec
-- **What does the table allow?** The spec doesn't give one. It follows the HTML standard's content
-  models, and is stricter where a browser would add something: a `tr` needs its `tbody`.
-- **May a fragment refer to an id outside itself?** Only one of the page's own, and only by saying
-  so. A label in a fragment never may, since the spec says "its own copy".
-- **What should an unsafe link do?** The page is refused, with the path to the link. Nothing is
-  quietly replaced, so check a visitor's address before you use it.
-- **May a label with no `for` hold a field from a slot or another fragment?** It may, since it can't
-  mean any other field. Reading "its own copy" strictly would refuse it.
-- **Should ids be unique across calls?** They're unique within one. Two parts that are rendered apart
-  can both have `f-1-x`, and neither can refer to an id of the page that it's put in. The alternative
-  is for the caller to pass a prefix and the page's ids.
-- **Should each copy get its own `name`s?** They're kept, since a server reads them, so two copies of
-  a radio group act as one group. The alternative is to rewrite or refuse a repeated one.
-- **Should more values need `trusted`?** Outside text is accepted as a `style`, a `meta` refresh, a
-  style sheet's address on any site, and a script's address on this one, such as an upload's.
-  Requiring a literal would close those, and refuse computed values such as a versioned address.
 - **Should a target that a browser may not reach be refused?** These are accepted: a label or another
   reference to an element in a `noscript`, which isn't there when scripts run; `headers` that lead to
   another table; and `#x` on a page whose `base` makes that another page's address.
 - **Is every `#…` an id?** It's taken for one, as it's spelled. So `#/route`, `#:~:text=word` and
   `#caf%C3%A9` for the id `café` are refused, unless the page's path comes first. The alternative is
   to let `trusted` lift the check.
-- **Should indenting read style sheets?** It doesn't, even the page's own, so `li { display: inline }`
-  needs `unindented` on the list. The alternative is not to indent a page that has one.
 
 ## Rules that must always hold
-1. What a visitor typed stays text. It never becomes a tag, an attribute or a script.
+1. What a visitor typed stays text. It never becomes a tag, an attribute or a script, and it reads
+   back as it was typed, apart from a NUL.
 2. A browser builds the tree that I wrote. If it wouldn't, I get the path to the misplaced element
    and no HTML.
 3. No two elements of my page have the same id, however often I repeat a fragment.
@@ -41,6 +24,8 @@
 - In a path, `p[2]` is its parent's second `p`, `card()` is a fragment, and groups don't appear.
 - Elements nest at most 512 deep, counting `html` and `body`, since browsers flatten anything
   deeper. Nodes of every kind nest at most 4,096 deep.
+- The table follows the HTML standard's content models, and is stricter where a browser would add
+  something: a `tr` needs its `tbody`. Two `main` elements are accepted, as a browser keeps them.
 - Text is refused where none may go, as in a `ul`, even if it's empty or blank.
 - `html` needs its `head` and `body`, `head` its `title`, `details` its `summary`, `picture` its
   `img`, `hgroup` its heading, and a `dt` its `dd`. No attribute is required.
@@ -50,13 +35,17 @@
   list that comes to nothing is left out.
 - An address may be relative, or use http, https, mailto, tel or sms, and an `img` may have a
   `data:image/` one. That of a `script` or a `base` has to stay on the site. `trusted` lifts these.
+- An unsafe link has the page refused, with the path to the link. Nothing is quietly replaced.
+- Outside text needs no `trusted` as a `style`, a `meta` refresh, a style sheet's address on any
+  site, or a script's address on this one. `srcset`, `imagesrcset` and `ping` aren't checked.
 - Code can't contain `</script`, `</style`, `</noscript` or `<!--`.
 - A NUL in text or a value is written as U+FFFD, and an ESC as `&#27;`. A line feed at the start of
   a `pre` or a `textarea` is doubled in both layouts, because a browser drops one.
 - An id can't be empty, or have a space or any character below it, and nor can the name of a
   fragment that has ids. A generated id that's already taken gets `_` added until it's free.
 - Copies are numbered from 1 for each fragment name, in the order of the page. A `name` attribute is
-  never rewritten.
+  never rewritten, since a server reads it.
+- Ids are unique within one call, and a part can't refer to an id of the page that it's put in.
 - A reference is only looked for in its own copy, or with `on_page` among the page's ids. `form`,
   `list`, `headers`, `usemap` and `popovertarget` have to lead to the right kind of element, and
   `usemap` goes by the map's id.
@@ -65,8 +54,10 @@
   to, give the path too, as in `/search#results`.
 - A page is refused if a browser would find another element in place of a target: an earlier `map`
   whose `name` is the id that a `usemap` means, or an id that's a link's target percent-encoded.
-- A label has to name a field or hold one, and may hold no other.
+- A label has to name a field or hold one, and may hold no other. Its `for` can't leave its copy,
+  even with `on_page`. With no `for`, it may hold a field from a slot or another fragment.
 - Indenting is by two spaces, with no line break at the end. It leaves alone all that's below an
   element with text as a child. A `dialog` doesn't count as a block, and nor does an element with
   `hidden`, `popover` or `contenteditable`, or whose `style` mentions `white-space`, `display`,
   `float`, `position` or `user-modify`, sets `all`, or has a comment or a backslash.
+- Indenting doesn't read style sheets, even the page's own.

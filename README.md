@@ -48,14 +48,22 @@ demo/main.stet makes a whole page.
 | `render_page(node, layout)` | A document, from one `html` element. The layout is `:compact` (the default) or `:indented`. |
 | `render_part(node, layout)` | The same for what a `body` may hold. |
 
-Both fail with a `Problem`, which has a `path` and a `reason`. Ids are unique within one call, so
-join nodes and not rendered text. The result is a Text, to be sent as UTF-8. In a Stet server, pass
-it to `markup.any_html` to get an `Html`.
+Both fail with a `Problem`, which has a `path` and a `reason`. The result is a Text, to be sent as
+UTF-8. In a Stet server, pass it to `markup.any_html` to get an `Html`.
 
-It doesn't have inline SVG or MathML, `template`, `slot` or custom elements. An attribute's value is
-only checked for ids and unsafe addresses, and the addresses in a `srcset`, an `imagesrcset` or a
-`ping` aren't checked. So keep visitors' text out of those, `style`, the address of a script or a
-style sheet, a refresh in a `meta`, and any `data-` attribute that your scripts run.
+## Limits
+- It doesn't have inline SVG or MathML, `template`, `slot` or custom elements.
+- The table follows the HTML standard, but a `tr` needs its `tbody`, and two `main` elements are
+  accepted.
+- An attribute's value is only checked for ids and unsafe addresses, and the addresses in a `srcset`,
+  an `imagesrcset` or a `ping` aren't checked. So keep visitors' text out of those, `style`, the
+  address of a script or a style sheet, a refresh in a `meta`, and any `data-` attribute that your
+  scripts run.
+- Ids are unique within one call, and a part can't refer to the page that it's put in, so join nodes
+  and not rendered text. A fragment reaches outside itself only by `on_page`, though a label with no
+  `for` may hold a field from a slot or another fragment.
+- A `name` is never rewritten. Give each copy of a radio group its own, or they'll act as one group.
+- Indenting doesn't read style sheets, so `li { display: inline }` needs `unindented` on the list.
 
 ## What's proved, and what's tested
 The proofs are about the HTML that `render_page` and `render_part` return, for any tree and either
