@@ -1,0 +1,19 @@
+// An id can be in the tree and still be out of a browser's reach. These tests check that a
+// reference to one is refused, and that no other is.
+
+import wellnested { Node, attribute, element, id }
+import ./helpers { page, page_outcome }
+
+fn with_skip_link(take base: Node, address: Str) -> Text {
+  body = [element(:a, [attribute("href", address)]), element(:main, [id("content")])]
+  page_outcome(page([base], body))
+}
+
+test "a skip link is refused if a base would take it to another page" {
+  base = element(:base, [attribute("href", "/")])
+  expect with_skip_link(base, each("#content", "#top"))
+    == "html > body > a: the page's base can send the address in href to another page, so put this page's path before the #"
+  expect with_skip_link(base, "/docs#content").contains(`<a href="/docs#content">`)
+  expect with_skip_link(element(:base, [attribute("target", "_blank")]), "#content")
+    .contains(`<a href="#content">`)
+}
