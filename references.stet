@@ -137,12 +137,34 @@ internal spec fn has_one_field(outline: Outline, at: Size) -> Bool {
     }
 }
 
+// A browser reads an address that begins with # against the page's `base`, if that has an `href`.
+// So on such a page, no other element has one.
+internal spec fn stays_on_page(outline: Outline, at: Size) -> Bool {
+  require at < outline.items.size
+
+  :element(element) = outline.items[at].content else return true
+  if element.tag is :base or not has_base_address(outline) { return true }
+  every attribute in element.attributes {
+    attribute.name.role is not :address or not as_read(attribute.value).starts_with("#")
+  }
+}
+
+spec fn has_base_address(outline: Outline) -> Bool {
+  any item in outline.items {
+    item.content is :element(element)
+      and element.tag is :base
+      and any attribute in element.attributes { attribute.name.text == "href" }
+  }
+}
+
 internal fn resolve(outline: Outline, ids: Ids) -> Rewrites fails Problem {
   proved require ids.is_sound(outline)
 
   claim if succeeds {
     every at in 0..outline.items.size {
-      is_resolved(outline, ids, result, at) and has_one_field(outline, at)
+      is_resolved(outline, ids, result, at)
+        and has_one_field(outline, at)
+        and stays_on_page(outline, at)
     }
   }
 

@@ -11,7 +11,7 @@ import ./outline { Whole }
 import ./reading { is_read_as_planned, is_within_model }
 import ./references {
   as_reference, can_mean, has_field_at, is_resolved, is_rewritten, has_one_field, may_mean_top,
-  names_in,
+  names_in, stays_on_page,
 }
 import ./spelling { html_of, value_of, written_value }
 import ./writer { Plan }
@@ -38,7 +38,9 @@ spec fn keeps_rules(plan: Plan, layout: Layout) -> Bool {
     and has_no_known_misnesting(plan.outline)
     and has_unique_ids(plan)
     and (every at in 0..plan.outline.items.size {
-      has_right_values(plan, at) and has_one_field(plan.outline, at)
+      has_right_values(plan, at)
+        and has_one_field(plan.outline, at)
+        and stays_on_page(plan.outline, at)
     })
     and leaves_text_alone(plan.outline, plan.breaks)
     and (layout is :indented or every breaks in plan.breaks { breaks == Breaks {} })

@@ -1,7 +1,7 @@
 // An id can be in the tree and still be out of a browser's reach. These tests check that a
 // reference to one is refused, and that no other is.
 
-import wellnested { Node, attribute, element, id }
+import wellnested { Node, attribute, element, fragment, id, trusted }
 import ./helpers { page, page_outcome }
 
 fn with_skip_link(take base: Node, address: Str) -> Text {
@@ -16,4 +16,16 @@ test "a skip link is refused if a base would take it to another page" {
   expect with_skip_link(base, "/docs#content").contains(`<a href="/docs#content">`)
   expect with_skip_link(element(:base, [attribute("target", "_blank")]), "#content")
     .contains(`<a href="#content">`)
+}
+
+test "a base counts wherever it stands, and even for a trusted address" {
+  base = fragment("f", [element(:base, [attribute("href", "/")])])
+  expect page_outcome(page([element(:link, [trusted("href", "#")]), base], []))
+    .starts_with("html > head > link: the page's base")
+}
+
+test "a base doesn't affect a usemap, or its own address" {
+  body = [element(:img, [attribute("usemap", "#m")]), element(:map, [id("m")])]
+  expect page_outcome(page([element(:base, [attribute("href", each("/", "#", "#m"))])], body))
+    .contains(`<img usemap="#m">`)
 }

@@ -1,5 +1,5 @@
 import wellnested {
-  Node, Problem, attribute, element, flag, is_safe_link, render_page, render_part, script,
+  Node, Problem, attribute, element, flag, id, is_safe_link, render_page, render_part, script,
   style_sheet, trusted,
 }
 import ./helpers { el, is_accepted, outcome, page, page_outcome }
@@ -34,11 +34,11 @@ test "an address that could run a script is refused, however it's disguised" {
   expect not is_accepted(element(:object, [attribute("data", address)]))
 }
 
-// Returns a page for each address that an element can have.
-fn pages_with(address: Str) -> List<Node> {
+// Returns a node for each address that an element of a body can have.
+fn nodes_with(address: Str) -> List<Node> {
   href = attribute("href", address)
   src = attribute("src", address)
-  in_body = [
+  [
     element(:a, [href]),
     el(:map, [element(:area, [href])]),
     element(:link, [href]),
@@ -61,8 +61,12 @@ fn pages_with(address: Str) -> List<Node> {
     el(:video, [element(:source, [src])]),
     el(:video, [element(:track, [src])]),
   ]
+}
 
-  in_body.map(node => page([], [node])) + [page([element(:base, [href])], [])]
+// Returns a page for each of those, and one for a `base`.
+fn pages_with(address: Str) -> List<Node> {
+  base = element(:base, [attribute("href", address)])
+  nodes_with(address).map(node => page([], [node])) + [page([base], [])]
 }
 
 test "every address of every element is checked" {
@@ -79,6 +83,14 @@ test "any address that begins with # has to name an id" {
   }
 
   for to_top in pages_with("#") { expect render_page(to_top).contains(`="#"`) }
+}
+
+test "under a base that has an address, no other may begin with #" {
+  base = element(:base, [attribute("href", each("/", ""))])
+  for node in nodes_with(each("#x", " \n#x", "#missing", "#", "#top", "#/inbox", "#:~:text=a")) {
+    expect page_outcome(page([base], [node, element(:p, [id("x")])]))
+      .ends_with("put this page's path before the #")
+  }
 }
 
 test "a link may use any of the safe schemes" {
