@@ -2,8 +2,8 @@
 
 ## Open questions about the spec
 - **Should a target that a browser may not reach be refused?** These are accepted: a label or another
-  reference to an element in a `noscript`, which isn't there when scripts run; `headers` that lead to
-  another table; and `#x` on a page whose `base` makes that another page's address.
+  reference to an element in a `noscript`, which isn't there when scripts run, and `headers` that
+  lead to another table.
 - **Is every `#…` an id?** It's taken for one, as it's spelled. So `#/route`, `#:~:text=word` and
   `#caf%C3%A9` for the id `café` are refused, unless the page's path comes first. The alternative is
   to let `trusted` lift the check.

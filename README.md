@@ -62,6 +62,10 @@ UTF-8. In a Stet server, pass it to `markup.any_html` to get an `Html`.
 - Ids are unique within one call, and a part can't refer to the page that it's put in, so join nodes
   and not rendered text. A fragment reaches outside itself only by `on_page`, though a label with no
   `for` may hold a field from a slot or another fragment.
+- If a page's `base` has an `href`, no other element's address may begin with `#`, even if it's
+  `trusted`. The page's own address isn't known, so put its path first, as in `/docs#content`. Such
+  an address isn't checked or rewritten, so its id should be one of the page's. A part doesn't know
+  about the `base` of the page that it's put in.
 - A `name` is never rewritten. Give each copy of a radio group its own, or they'll act as one group.
 - Indenting doesn't read style sheets, so `li { display: inline }` needs `unindented` on the list.
 
@@ -80,6 +84,7 @@ gives the bytes.
 | Ids are unique | No two elements are written with the same id. | How an id is spelled, including that the page's are kept as they are, and that a repeated one is refused. |
 | Labels find their field | A label's `for` is written as the id of a field that was given that name in the same copy. A label outside every fragment may also name a field whose id is `on_page`. Every label names a field or holds one, and holds no other. | Telling that an `input` is hidden, and so isn't a field. |
 | References find their target | Each name in a reference is replaced by the id of an element that was given that name in the same copy, or in the page if it's `on_page`. An address of `#` or `#top` may be left as it is. Any other value is kept. | Which attributes are references or lists, which characters of an address a browser ignores, that the target is the right kind of element, and that a browser won't find another in its place. |
+| A browser can reach the target | If a `base` has an `href`, no other element is given an address that begins with `#`. | Which attributes are addresses. |
 | Indenting leaves text alone | A line is only broken at the edge of a block, or in the head. None is broken at any depth in an element that has text as a child, or is inline, preformatted, hidden, editable or `unindented`. Nor is one broken between `</body>` and `</html>` if the body is such an element, since a browser would move it inside. Compact HTML gets no breaks. | Which tags are inline, which `style` values stop an element counting as a block, and that lines are broken at all. |
 | Classes are merged | An element's lists of one name are written as one, which has each of their words once, in the order they first appear. | That `class` is such a list. |
 

@@ -27,6 +27,7 @@ pub type Reason =
   | unknown_id(Text)
   | wrong_target(attribute: Text, id: Text)
   | hides_target(id: Text)
+  | leaves_page(attribute: Text)
   | label_leaves_fragment
   | label_without_field
   | not_the_labels_field
@@ -72,6 +73,10 @@ fn explain(reason: Reason) -> Text {
       "the attribute {name} can't refer to \"{id}\", which is the wrong kind of element"
     }
     :hides_target(id) => "a browser would find this in place of the element with the id \"{id}\""
+    :leaves_page(name) => {
+      "the page's base can send the address in {name} to another page, "
+        + "so put this page's path before the #"
+    }
     :label_leaves_fragment => "a label's field has to be in its own fragment"
     :label_without_field => "this label neither names a field nor holds one"
     :not_the_labels_field => "the label around this is for another field"

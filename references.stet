@@ -140,6 +140,8 @@ internal spec fn has_one_field(outline: Outline, at: Size) -> Bool {
 // A browser reads an address that begins with # against the page's `base`, if that has an `href`.
 // So on such a page, no other element has one.
 internal spec fn stays_on_page(outline: Outline, at: Size) -> Bool {
+  opaque
+
   require at < outline.items.size
 
   :element(element) = outline.items[at].content else return true
@@ -168,12 +170,19 @@ internal fn resolve(outline: Outline, ids: Ids) -> Rewrites fails Problem {
     }
   }
 
+  has_base = outline.items.any(
+    item => item.content is :element(element) and element.tag is :base and element.has("href")
+  )
+
   var rewrites = Rewrites()
   for at, item in outline.items {
-    // The labels so far have been checked.
-    invariant every done in 0..at { has_one_field(outline, done) }
+    // The labels and addresses so far have been checked.
+    invariant every done in 0..at {
+      has_one_field(outline, done) and stays_on_page(outline, done)
+    }
 
     :element(element) = item.content else continue
+    if has_base and element.tag is not :base { check_under_base(outline, at, element) }
     for index, attribute in element.attributes {
       invariant every key, _ in rewrites { key.0 < at or (key.0 == at and key.1 < index) }
       invariant every done in 0..at { is_resolved(outline, ids, rewrites, done) }
@@ -197,6 +206,20 @@ internal fn resolve(outline: Outline, ids: Ids) -> Rewrites fails Problem {
   }
 
   rewrites
+}
+
+// The page's own address isn't known, so a `base` with any `href` is taken to name another page.
+fn check_under_base(outline: Outline, at: Size, element: Element) fails Problem {
+  proved require at < outline.items.size
+  proved require outline.items[at].content is :element(own) and identical(own, element)
+
+  claim if succeeds { stays_on_page(outline, at) }
+
+  for attribute in element.attributes {
+    if attribute.name.role is :address and as_read(attribute.value).starts_with("#") {
+      fail outline.problem(at, :leaves_page(attribute.name.text))
+    }
+  }
 }
 
 // Returns none for an attribute that's written as it was given.
