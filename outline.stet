@@ -99,6 +99,15 @@ internal spec fn Outline.has_tag(self, at: Size, tag: Tag) -> Bool {
   at < @items.size and @items[at].content is :element(element) and element.tag == tag
 }
 
+// Whether some element with this tag holds the item at `at`, and not the one at `other`.
+internal spec fn Outline.is_shut_off(self, at: Size, other: Size, tag: Tag) -> Bool {
+  opaque
+
+  any outer, item in @items {
+    @has_tag(outer, tag) and outer < at < item.end and not outer < other < item.end
+  }
+}
+
 internal spec fn Outline.listing(self) -> [Entry] { @items.map(item => entry_of(item)) }
 
 spec fn entry_of(item: Item) -> Entry {

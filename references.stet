@@ -93,7 +93,7 @@ internal spec fn leads_to(
 }
 
 // A name means the element that was given it in the same copy, or with `on_page`, in the page. A
-// label's `for` can only mean a field, and can't leave its copy.
+// label's `for` can only mean a field, and can't leave its copy. Either has to be within reach.
 internal spec fn can_mean(
   outline: Outline,
   at: Size,
@@ -103,12 +103,20 @@ internal spec fn can_mean(
 ) -> Bool {
   require at < outline.items.size
 
+  if not is_there_with(outline, found, at) { return false }
+
   own = outline.items[at].scope
   if outline.has_tag(at, :label) and attribute.name.text == "for" {
     return has_name(outline, found, own, name) and has_field_at(outline, found)
   }
 
   has_name(outline, found, if attribute.is_on_page { page_scope } else { own }, name)
+}
+
+// Whether a browser has the element `found` whenever it has the one at `at`. When scripts run, it
+// reads what's in a `noscript` as text.
+spec fn is_there_with(outline: Outline, found: Size, at: Size) -> Bool {
+  not outline.is_shut_off(found, at, :noscript)
 }
 
 internal spec fn has_field_at(outline: Outline, at: Size) -> Bool {
@@ -119,6 +127,7 @@ internal spec fn has_field_at(outline: Outline, at: Size) -> Bool {
 }
 
 // A label names a field or holds one. It holds no more than one, and none but the one it names.
+// One that it holds is there whenever the label is.
 internal spec fn has_one_field(outline: Outline, at: Size) -> Bool {
   opaque
 
@@ -132,6 +141,7 @@ internal spec fn has_one_field(outline: Outline, at: Size) -> Bool {
     and every inner in at + 1..end {
       if has_field_at(outline, inner) {
         (every other in at + 1..inner { not has_field_at(outline, other) })
+          and is_there_with(outline, inner, at)
           and (named is not some(given) or can_mean(outline, at, given, given.value.bytes, inner))
       }
     }

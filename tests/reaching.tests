@@ -2,7 +2,7 @@
 // reference to one is refused, and that no other is.
 
 import wellnested { Node, attribute, element, fragment, group, id, text, trusted }
-import ./helpers { el, outcome, page, page_outcome }
+import ./helpers { el, is_accepted, nest, outcome, page, page_outcome }
 
 fn with_skip_link(take base: Node, address: Str) -> Text {
   body = [element(:a, [attribute("href", address)]), element(:main, [id("content")])]
@@ -39,4 +39,18 @@ test "a label's field can only be in a noscript that the label is in" {
     == "label: this label's field is in a noscript, so it isn't there when scripts run"
   expect outcome(el(:noscript, [label, input]))
     == `<noscript><label for="q">Q</label><input id="q"></noscript>`
+}
+
+test "a reference may lead out of a noscript, within one or to one" {
+  link = element(:a, [attribute("href", "#x")])
+  target = element(:p, [id("x")])
+  expect is_accepted(group([el(:noscript, [link]), target]))
+  expect is_accepted(el(:noscript, [nest([:div, :p], [link]), el(:div, [target])]))
+  expect is_accepted(group([link, element(:noscript, [id("x")])]))
+  expect is_accepted(element(:noscript, [id("x")], [link]))
+}
+
+test "a noscript can't refer to what it holds" {
+  expect outcome(element(:noscript, [attribute("aria-owns", "x")], [element(:p, [id("x")])]))
+    .starts_with(`noscript: "x" is in a noscript`)
 }

@@ -97,8 +97,8 @@ fn target_for(name: Str, target: Str) -> Node {
   }
 }
 
-// Checks that `given`, which refers to "x", follows that id into each copy and is refused without
-// it. `mark` is what's written before the id.
+// Checks that `given`, which refers to "x", follows that id into each copy, and is refused without
+// it or if scripts would remove it. `mark` is what's written before the id.
 fn follows_its_target(tag: Tag, name: Str, given: Attribute, mark: Str = "") {
   referrer = placed(tag, given)
   piece = fragment("f", [referrer, target_for(name, "x")])
@@ -107,6 +107,12 @@ fn follows_its_target(tag: Tag, name: Str, given: Attribute, mark: Str = "") {
   expect render_part(group([fragment("f", [referrer]), target_for(name, "x")])) fails Problem {
     reason: :unknown_id("x"),
     ..,
+  }
+
+  hidden = nest([:noscript, :div], [target_for(name, "x")])
+  for outside in [referrer, el(:noscript, [referrer])] {
+    expect outcome(group([outside, hidden])).ends_with("isn't there when scripts run")
+    expect outcome(group([hidden, outside])).ends_with("isn't there when scripts run")
   }
 }
 
