@@ -1,9 +1,8 @@
 # Notes
 
 ## Open questions about the spec
-- **Should a target that a browser may not reach be refused?** These are accepted: a label or another
-  reference to an element in a `noscript`, which isn't there when scripts run, and `headers` that
-  lead to another table.
+- **Should a target that a browser may not reach be refused?** `headers` that lead to another table
+  are accepted.
 - **Is every `#…` an id?** It's taken for one, as it's spelled. So `#/route`, `#:~:text=word` and
   `#caf%C3%A9` for the id `café` are refused, unless the page's path comes first. The alternative is
   to let `trusted` lift the check.
@@ -54,6 +53,8 @@
   to, give the path too, as in `/search#results`.
 - A page is refused if a browser would find another element in place of a target: an earlier `map`
   whose `name` is the id that a `usemap` means, or an id that's a link's target percent-encoded.
+- Only what's inside a `noscript` may refer to an element in it, or be the label of a field in it.
+  A reference may lead out of a `noscript`, or to the `noscript` itself.
 - A label has to name a field or hold one, and may hold no other. Its `for` can't leave its copy,
   even with `on_page`. With no `for`, it may hold a field from a slot or another fragment.
 - Indenting is by two spaces, with no line break at the end. It leaves alone all that's below an

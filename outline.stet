@@ -298,6 +298,29 @@ internal fn Outline.children(self, parent: Size) -> List<Size> {
   children
 }
 
+// Whether the way from the item at `at` to the one at `other` leaves an element with this tag.
+internal fn Outline.leaves(self, at: Size, other: Size, tag: Tag) -> Bool {
+  proved require @is_tree(), at < @items.size
+
+  claim result == @is_shut_off(at, other, tag)
+
+  var outer = @items[at].parent
+  while outer > 0 and not outer < other < @items[outer].end {
+    decreases outer
+
+    // `outer` holds the item, and no nearer element with this tag does.
+    invariant outer == 0 or outer < at < @items[outer].end
+    invariant every nearer in outer + 1..at {
+      not (@has_tag(nearer, tag) and at < @items[nearer].end)
+    }
+
+    if @tag(outer) == tag { return true }
+    outer = @items[outer].parent
+  }
+
+  false
+}
+
 // Returns a problem with the path to the item at `at`.
 internal fn Outline.problem(self, at: Size, take reason: Reason) -> Problem {
   Problem { path: @path_to(@items[at].waypoint), reason }

@@ -28,6 +28,8 @@ pub type Reason =
   | wrong_target(attribute: Text, id: Text)
   | hides_target(id: Text)
   | leaves_page(attribute: Text)
+  | target_in_noscript(id: Text)
+  | field_in_noscript
   | label_leaves_fragment
   | label_without_field
   | not_the_labels_field
@@ -77,6 +79,10 @@ fn explain(reason: Reason) -> Text {
       "the page's base can send the address in {name} to another page, "
         + "so put this page's path before the #"
     }
+    :target_in_noscript(id) => {
+      "\"{id}\" is in a noscript that this isn't in, so it isn't there when scripts run"
+    }
+    :field_in_noscript => "this label's field is in a noscript, so it isn't there when scripts run"
     :label_leaves_fragment => "a label's field has to be in its own fragment"
     :label_without_field => "this label neither names a field nor holds one"
     :not_the_labels_field => "the label around this is for another field"

@@ -170,7 +170,7 @@ spec fn has_base_address(outline: Outline) -> Bool {
 }
 
 internal fn resolve(outline: Outline, ids: Ids) -> Rewrites fails Problem {
-  proved require ids.is_sound(outline)
+  proved require outline.is_tree(), ids.is_sound(outline)
 
   claim if succeeds {
     every at in 0..outline.items.size {
@@ -235,7 +235,7 @@ fn check_under_base(outline: Outline, at: Size, element: Element) fails Problem 
 // Returns none for an attribute that's written as it was given.
 fn rewrite(outline: Outline, ids: Ids, at: Size, tag: Tag, attribute: Attribute) -> Text?
     fails Problem {
-  proved require ids.is_sound(outline), at < outline.items.size
+  proved require outline.is_tree(), ids.is_sound(outline), at < outline.items.size
   proved require outline.has_tag(at, tag)
 
   claim if succeeds { is_rewritten(outline, ids, at, tag, attribute, result) }
@@ -278,7 +278,7 @@ fn scope_of(outline: Outline, at: Size, attribute: Attribute) -> Size {
 // Returns the position of the element that `name` means, in an attribute of the element at `at`.
 fn target(outline: Outline, ids: Ids, at: Size, attribute: Attribute, name: Str) -> Size
     fails Problem {
-  proved require ids.is_sound(outline), at < outline.items.size
+  proved require outline.is_tree(), ids.is_sound(outline), at < outline.items.size
 
   claim if succeeds { can_mean(outline, at, attribute, name.bytes, result) }
 
@@ -298,6 +298,8 @@ fn target(outline: Outline, ids: Ids, at: Size, attribute: Attribute, name: Str)
   if ids.found_instead(found, attribute.name.role) is some(other) {
     fail outline.problem(other, :hides_target(name))
   }
+
+  if outline.leaves(found, at, :noscript) { fail outline.problem(at, :target_in_noscript(name)) }
 
   found
 }
@@ -319,7 +321,7 @@ fn is_field(element: Element) -> Bool {
 
 // A label's field is the one that it names, or else the first that it holds. It may hold no other.
 fn check_label(outline: Outline, ids: Ids, at: Size, label: Element) fails Problem {
-  proved require ids.is_sound(outline), at < outline.items.size
+  proved require outline.is_tree(), ids.is_sound(outline), at < outline.items.size
   proved require outline.items[at].content is :element(element) and identical(element, label)
 
   claim if succeeds { has_one_field(outline, at) }
@@ -347,5 +349,6 @@ fn check_label(outline: Outline, ids: Ids, at: Size, label: Element) fails Probl
     field = inner
   }
 
-  if field is none { fail outline.problem(at, :label_without_field) }
+  found = field else fail outline.problem(at, :label_without_field)
+  if outline.leaves(found, at, :noscript) { fail outline.problem(at, :field_in_noscript) }
 }
