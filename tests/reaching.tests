@@ -54,3 +54,14 @@ test "a noscript can't refer to what it holds" {
   expect outcome(element(:noscript, [attribute("aria-owns", "x")], [element(:p, [id("x")])]))
     .starts_with(`noscript: "x" is in a noscript`)
 }
+
+fn table_of(take cells: List<Node>) -> Node { nest([:table, :tbody, :tr], cells) }
+
+test "a cell's header can't be in another table" {
+  header = element(:th, [id("h")])
+  second = table_of([element(:td, [attribute("headers", "h")])])
+  why = `the header "h" is in another table, where a browser doesn't look`
+  expect outcome(group([table_of([header]), second])) == "table[2] > tbody > tr > td: {why}"
+  expect outcome(table_of([header, el(:td, [second])]))
+    == "table > tbody > tr > td > table > tbody > tr > td: {why}"
+}
