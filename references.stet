@@ -104,6 +104,7 @@ internal spec fn can_mean(
   require at < outline.items.size
 
   if not is_there_with(outline, found, at) { return false }
+  if attribute.name.text == "headers" and not share_tables(outline, found, at) { return false }
 
   own = outline.items[at].scope
   if outline.has_tag(at, :label) and attribute.name.text == "for" {
@@ -117,6 +118,11 @@ internal spec fn can_mean(
 // reads what's in a `noscript` as text.
 spec fn is_there_with(outline: Outline, found: Size, at: Size) -> Bool {
   not outline.is_shut_off(found, at, :noscript)
+}
+
+// Whether every table that holds one of two cells holds the other.
+spec fn share_tables(outline: Outline, first: Size, second: Size) -> Bool {
+  not outline.is_shut_off(first, second, :table) and not outline.is_shut_off(second, first, :table)
 }
 
 internal spec fn has_field_at(outline: Outline, at: Size) -> Bool {

@@ -1,7 +1,7 @@
 // An id can be in the tree and still be out of a browser's reach. These tests check that a
 // reference to one is refused, and that no other is.
 
-import wellnested { Node, attribute, element, fragment, group, id, text, trusted }
+import wellnested { Attribute, Node, attribute, element, fragment, group, id, text, trusted }
 import ./helpers { el, is_accepted, nest, outcome, page, page_outcome }
 
 fn with_skip_link(take base: Node, address: Str) -> Text {
@@ -64,4 +64,23 @@ test "a cell's header can't be in another table" {
   expect outcome(group([table_of([header]), second])) == "table[2] > tbody > tr > td: {why}"
   expect outcome(table_of([header, el(:td, [second])]))
     == "table > tbody > tr > td > table > tbody > tr > td: {why}"
+}
+
+test "a header is accepted just if its nearest table is its cell's" {
+  header = each(0..7)
+  referrer = each(0..7)
+  var given = List.filled(7, List<Attribute>())
+  given[header].push(id("h"))
+  given[referrer].push(attribute("headers", "h"))
+
+  // Cell 1 holds a table of cells 2 and 3, and cells 5 and 6 are in a later one.
+  table_numbers = [1, 1, 2, 2, 1, 3, 3]
+  cells = given.map(attributes => element(:td, attributes))
+  first = el(:table, [
+    nest([:thead, :tr], [cells[0]]),
+    nest([:tbody, :tr], [element(:td, given[1], [table_of(cells[2..4])]), cells[4]]),
+  ])
+
+  expect is_accepted(group([first, table_of(cells[5..])]))
+    == (table_numbers[header] == table_numbers[referrer])
 }
