@@ -1,8 +1,6 @@
 # Notes
 
 ## Open questions about the spec
-- **Should a target that a browser may not reach be refused?** `headers` that lead to another table
-  are accepted.
 - **Is every `#…` an id?** It's taken for one, as it's spelled. So `#/route`, `#:~:text=word` and
   `#caf%C3%A9` for the id `café` are refused, unless the page's path comes first. The alternative is
   to let `trusted` lift the check.
@@ -55,6 +53,7 @@
   whose `name` is the id that a `usemap` means, or an id that's a link's target percent-encoded.
 - Only what's inside a `noscript` may refer to an element in it, or be the label of a field in it.
   A reference may lead out of a `noscript`, or to the `noscript` itself.
+- A cell and each of its `headers` have to have the same nearest table.
 - A label has to name a field or hold one, and may hold no other. Its `for` can't leave its copy,
   even with `on_page`. With no `for`, it may hold a field from a slot or another fragment.
 - Indenting is by two spaces, with no line break at the end. It leaves alone all that's below an

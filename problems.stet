@@ -30,6 +30,7 @@ pub type Reason =
   | leaves_page(attribute: Text)
   | target_in_noscript(id: Text)
   | field_in_noscript
+  | header_in_other_table(id: Text)
   | label_leaves_fragment
   | label_without_field
   | not_the_labels_field
@@ -83,6 +84,9 @@ fn explain(reason: Reason) -> Text {
       "\"{id}\" is in a noscript that this isn't in, so it isn't there when scripts run"
     }
     :field_in_noscript => "this label's field is in a noscript, so it isn't there when scripts run"
+    :header_in_other_table(id) => {
+      "the header \"{id}\" is in another table, where a browser doesn't look"
+    }
     :label_leaves_fragment => "a label's field has to be in its own fragment"
     :label_without_field => "this label neither names a field nor holds one"
     :not_the_labels_field => "the label around this is for another field"

@@ -306,6 +306,10 @@ fn target(outline: Outline, ids: Ids, at: Size, attribute: Attribute, name: Str)
   }
 
   if outline.leaves(found, at, :noscript) { fail outline.problem(at, :target_in_noscript(name)) }
+  if attribute.name.text == "headers"
+      and (outline.leaves(found, at, :table) or outline.leaves(at, found, :table)) {
+    fail outline.problem(at, :header_in_other_table(name))
+  }
 
   found
 }

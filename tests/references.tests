@@ -75,6 +75,11 @@ test "lists of references are rewritten and merged, and can include the page's i
   ])).starts_with(`<output for="f-1-a f-1-b">`)
 }
 
+// Returns a table in which a cell with this attribute is beside one that has the id "x".
+fn cell_beside(header: Tag, take given: Attribute) -> Node {
+  nest([:table, :tbody, :tr], [element(:td, [given]), element(header, [id("x")])])
+}
+
 // Places an element where it may stand.
 fn placed(tag: Tag, take given: Attribute) -> Node {
   around: List<Tag> = match tag {
@@ -101,7 +106,8 @@ fn target_for(name: Str, target: Str) -> Node {
 // it or if scripts would remove it. `mark` is what's written before the id.
 fn follows_its_target(tag: Tag, name: Str, given: Attribute, mark: Str = "") {
   referrer = placed(tag, given)
-  piece = fragment("f", [referrer, target_for(name, "x")])
+  pair = if tag is :td { cell_beside(:th, given) } else { group([referrer, target_for(name, "x")]) }
+  piece = fragment("f", [pair])
   source = render_part(group([piece, target_for(name, "x"), piece]))
   expect values_of(source, name) == ["{mark}f-1-x", "{mark}f-2-x"]
   expect render_part(group([fragment("f", [referrer]), target_for(name, "x")])) fails Problem {
@@ -174,7 +180,7 @@ test "a header has to be a cell, and a map has to be a map" {
     ..,
   }
 
-  expect is_accepted(group([placed(:td, attribute("headers", "x")), placed(:td, id("x"))]))
+  expect is_accepted(cell_beside(:td, attribute("headers", "x")))
 }
 
 test "a reference needs a target of the right kind" {
