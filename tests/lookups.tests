@@ -2,7 +2,7 @@
 // accepted page can be found in place of the element that was meant.
 
 import html
-import wellnested { Node, attribute, element, fragment, group, id, render_part }
+import wellnested { Node, attribute, element, fragment, group, id, is_safe_link, render_part, text }
 import ./helpers { outcome }
 
 test "a link isn't taken to an id that's spelled like its encoded name" {
@@ -83,4 +83,29 @@ test "a page is accepted just if a browser follows its references to what was me
 
   check_together(other, piece)
   check_together(piece, other)
+}
+
+fn link_to(address: Str, take children: List<Node> = []) -> Node {
+  element(:a, [attribute("href", address)], children)
+}
+
+fn heading(name: Str) -> Node { element(:h2, [id(name)]) }
+
+test "a route or a text fragment is written as it's given" {
+  route = link_to("#/orders/42?tab=a&b", [text("x")])
+  expect outcome(each(route, fragment("f", [route]))) == `<a href="#/orders/42?tab=a&amp;b">x</a>`
+  for address in ["#/inbox", "#!/inbox", "#:~:text=word", " #/inbox"] {
+    expect outcome(link_to(address)) == "<a href=\"{address}\"></a>"
+    expect not is_safe_link(address)
+  }
+
+  expect outcome(link_to("#inbox")) == `a: no id "inbox" is in scope here`
+  expect outcome(link_to("#%FF")) == `a: no id "%FF" is in scope here`
+}
+
+test "a link's name is looked for as it's spelled, and then decoded" {
+  expect outcome(fragment("f", [heading("café"), link_to("#caf%C3%A9")]))
+    == `<h2 id="f-1-café"></h2><a href="#f-1-caf%C3%A9"></a>`
+  expect outcome(group([heading("aA"), heading("a%41"), link_to("#a%41")]))
+    .ends_with(`<a href="#a%2541"></a>`)
 }
