@@ -1,9 +1,7 @@
 # Notes
 
 ## Open questions about the spec
-- **Is every `#…` an id?** It's taken for one, as it's spelled. So `#/route`, `#:~:text=word` and
-  `#caf%C3%A9` for the id `café` are refused, unless the page's path comes first. The alternative is
-  to let `trusted` lift the check.
+None.
 
 ## Rules that must always hold
 1. What a visitor typed stays text. It never becomes a tag, an attribute or a script, and it reads
@@ -11,7 +9,8 @@
 2. A browser builds the tree that I wrote. If it wouldn't, I get the path to the misplaced element
    and no HTML.
 3. No two elements of my page have the same id, however often I repeat a fragment.
-4. A label points to the field in its own copy of a fragment, and no reference points at nothing.
+4. A label points to the field in its own copy of a fragment. A browser can reach the target of
+   every reference on my page, whether or not scripts run.
 5. Indenting never adds whitespace within running text or preformatted content.
 6. Merging class lists loses no class, and repeats none.
 
@@ -47,8 +46,11 @@
   `list`, `headers`, `usemap` and `popovertarget` have to lead to the right kind of element, and
   `usemap` goes by the map's id.
 - Any address that begins with `#` is a reference, in an `action` or a `cite` as in an `href`, and
-  even if it's `trusted`. Only `#` and `#top` need no target. For an id of the page that a form leads
-  to, give the path too, as in `/search#results`.
+  even if it's `trusted`. For an id of the page that a form leads to, give the path too, as in
+  `/search#results`.
+- An address's name is looked for as it's spelled, and then percent-decoded once as UTF-8, in the
+  same scope. If neither is found, `#`, `#top` and one that begins with `#/`, `#!` or `#:~:` are
+  written as given. Any other is refused, such as `#%74op`, `#%2Finbox` or `#intro:~:text=word`.
 - A page is refused if a browser would find another element in place of a target: an earlier `map`
   whose `name` is the id that a `usemap` means, or an id that's a link's target percent-encoded.
 - Only what's inside a `noscript` may refer to an element in it, or be the label of a field in it.

@@ -36,6 +36,28 @@ internal spec fn Ids.is_sound(self, outline: Outline) -> Bool {
   every key, at in @by_name { has_name(outline, at, key.0, key.1.bytes) }
 }
 
+// No name that was given is left out, so one that isn't found isn't there.
+internal spec fn Ids.is_complete(self, outline: Outline) -> Bool {
+  every at in 0..outline.items.size {
+    @lists(outline, at, :fixed) and @lists(outline, at, :prefixed)
+  }
+}
+
+// Whether the item at `at` is listed under its name, if it has an id of this kind.
+spec fn Ids.lists(self, outline: Outline, at: Size, kind: Kind) -> Bool {
+  item = outline.items.get(at) else return true
+  :element(element) = item.content else return true
+  given = element.attributes.first_where(attribute => attribute.name.text == "id") else return true
+  if (given.is_on_page or item.scope == page_scope) != (kind is :fixed) { return true }
+  @by_name.has((item.scope, given.value))
+    and (kind is :prefixed or @by_name.has((page_scope, given.value)))
+}
+
+// Whether any element was given this id in this scope.
+internal spec fn is_given(outline: Outline, scope: Size, name: [u8]) -> Bool {
+  any at in 0..outline.items.size { has_name(outline, at, scope, name) }
+}
+
 // Whether the item at `at` was given this id in this scope. One that's `on_page` is the page's too.
 internal spec fn has_name(outline: Outline, at: Size, scope: Size, name: [u8]) -> Bool {
   at < outline.items.size
@@ -49,7 +71,7 @@ internal spec fn has_name(outline: Outline, at: Size, scope: Size, name: [u8]) -
 internal spec fn Ids.assigned(self, at: Size) -> Text? { @by_element.get(at) }
 
 internal fn Ids.assign(outline: Outline) -> Ids fails Problem {
-  claim if succeeds { result.is_sound(outline) }
+  claim if succeeds { result.is_sound(outline) and result.is_complete(outline) }
 
   var ids = Ids {}
 
@@ -70,6 +92,8 @@ internal fn Ids.assign(outline: Outline) -> Ids fails Problem {
 
 // Returns the position of the element that has this name in this scope.
 internal fn Ids.find(self, scope: Size, name: Str) -> Size? { @by_name.get((scope, name)) }
+
+internal fn Ids.has(self, scope: Size, name: Str) -> Bool { @by_name.has((scope, name)) }
 
 // Returns the id to write for an element that was given one.
 internal fn Ids.of(self, at: Size) -> Str {
@@ -101,6 +125,8 @@ type Kind = fixed | prefixed
 // Records the id of the item at `at`, if it has one of this kind.
 fn Ids.define(edit self, outline: Outline, at: Size, kind: Kind) fails Problem {
   claim if (old self).is_sound(outline) { @is_sound(outline) }
+  claim if succeeds { @lists(outline, at, kind) }
+  claim every key, _ in old @by_name { @by_name.has(key) }
 
   item = outline.items[at]
   :element(element) = item.content else return

@@ -2,7 +2,7 @@
 
 import ./addresses { as_read }
 import ./attributes { is_list }
-import ./ids { Ids, has_name, is_word }
+import ./ids { Ids, has_name, is_given, is_word }
 import ./nodes { Attribute, Element }
 import ./outline { Outline, page_scope }
 import ./problems { Problem }
@@ -36,7 +36,7 @@ internal spec fn is_rewritten(
 
   if attribute.name.role is :id { return value is not none and value == ids.assigned(at) }
   names = names_in(tag, attribute) else return value is none
-  written = value else return may_mean_top(attribute, names)
+  written = value else return needs_no_target(outline, at, attribute, names)
   words = if is_list(tag, attribute.name) { written.bytes.word_list() } else { [written.bytes] }
   words.size == names.size
     and every i in 0..names.size { leads_to(outline, ids, at, attribute, names[i], words[i]) }
@@ -57,10 +57,28 @@ internal spec fn names_in(tag: Tag, attribute: Attribute) -> List<List<u8>>? {
   }
 }
 
-internal spec fn may_mean_top(attribute: Attribute, names: [List<u8>]) -> Bool {
+// An address that names no id can still mean the top of the page, a route or a piece of its text.
+internal spec fn needs_no_target(
+  outline: Outline,
+  at: Size,
+  attribute: Attribute,
+  names: [List<u8>],
+) -> Bool {
+  opaque
+
+  require at < outline.items.size
+
+  [name] = names else return false
+  scope = if attribute.is_on_page { page_scope } else { outline.items[at].scope }
   attribute.name.role is :address
-    and names is [name]
-    and (name.size == 0 or name.equals_no_case_ascii("top"))
+    and not is_given(outline, scope, id_meant(outline, scope, attribute, name))
+    and (name is [] | ['/' | '!', ..] | [':', '~', ':', ..] or name.equals_no_case_ascii("top"))
+}
+
+// A name stands for the id that it spells. If its scope has none, an address's is decoded once.
+spec fn id_meant(outline: Outline, scope: Size, attribute: Attribute, name: [u8]) -> [u8] {
+  if attribute.name.role is not :address or is_given(outline, scope, name) { return name }
+  name.percent_decoded(false) else name
 }
 
 // How this attribute writes an id that it refers to.
@@ -111,7 +129,8 @@ internal spec fn can_mean(
     return has_name(outline, found, own, name) and has_field_at(outline, found)
   }
 
-  has_name(outline, found, if attribute.is_on_page { page_scope } else { own }, name)
+  scope = if attribute.is_on_page { page_scope } else { own }
+  has_name(outline, found, scope, id_meant(outline, scope, attribute, name))
 }
 
 // Whether a browser has the element `found` whenever it has the one at `at`. When scripts run, it
@@ -176,7 +195,7 @@ spec fn has_base_address(outline: Outline) -> Bool {
 }
 
 internal fn resolve(outline: Outline, ids: Ids) -> Rewrites fails Problem {
-  proved require outline.is_tree(), ids.is_sound(outline)
+  proved require outline.is_tree(), ids.is_sound(outline), ids.is_complete(outline)
 
   claim if succeeds {
     every at in 0..outline.items.size {
@@ -241,8 +260,8 @@ fn check_under_base(outline: Outline, at: Size, element: Element) fails Problem 
 // Returns none for an attribute that's written as it was given.
 fn rewrite(outline: Outline, ids: Ids, at: Size, tag: Tag, attribute: Attribute) -> Text?
     fails Problem {
-  proved require outline.is_tree(), ids.is_sound(outline), at < outline.items.size
-  proved require outline.has_tag(at, tag)
+  proved require outline.is_tree(), ids.is_sound(outline), ids.is_complete(outline)
+  proved require at < outline.items.size, outline.has_tag(at, tag)
 
   claim if succeeds { is_rewritten(outline, ids, at, tag, attribute, result) }
 
@@ -266,14 +285,46 @@ fn rewrite(outline: Outline, ids: Ids, at: Size, tag: Tag, attribute: Attribute)
       "#{ids.of(target(outline, ids, at, attribute, attribute.value.trim_prefix("#")))}"
     :address => {
       address = as_read(attribute.value)
-      name = try address.strip_prefix("#")
-
-      // HTML takes these two for the top of the page, unless an element has that id.
-      means_top = name.is_empty() or name.equals_no_case_ascii("top")
-      if means_top and ids.find(scope_of(outline, at, attribute), name) is none { return none }
-      "#{ids.of(target(outline, ids, at, attribute, name)).percent_encode()}"
+      spelled = try address.strip_prefix("#")
+      "#{ids.of(try link_target(outline, ids, at, attribute, spelled)).percent_encode()}"
     }
   }
+}
+
+// Returns the position of the element that an address leads to, given what follows its #, or none
+// if it names no id and needs none.
+fn link_target(outline: Outline, ids: Ids, at: Size, attribute: Attribute, spelled: Str) -> Size?
+    fails Problem {
+  proved require outline.is_tree(), ids.is_sound(outline), ids.is_complete(outline)
+  proved require at < outline.items.size, attribute.name.role is :address
+
+  claim if succeeds {
+    match result {
+      some(found) => can_mean(outline, at, attribute, spelled.bytes, found)
+      none => needs_no_target(outline, at, attribute, [spelled.bytes])
+    }
+  }
+
+  scope = scope_of(outline, at, attribute)
+  if not ids.has(scope, spelled) {
+    if spelled.percent_decode() is some(decoded) and ids.has(scope, decoded) {
+      return target(outline, ids, at, attribute, decoded)
+    }
+
+    if stands_alone(spelled) { return none }
+  }
+
+  target(outline, ids, at, attribute, spelled)
+}
+
+// HTML takes "#" and "#top" for the top of the page. Scripts read "#/" and "#!" as routes, and
+// "#:~:" has a browser look for text.
+fn stands_alone(name: Str) -> Bool {
+  name.is_empty()
+    or name.equals_no_case_ascii("top")
+    or name.starts_with("/")
+    or name.starts_with("!")
+    or name.starts_with(":~:")
 }
 
 // A name is never looked for further out, or a misspelled one could find a stranger's id.

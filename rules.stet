@@ -10,8 +10,8 @@ import ./nodes { Attribute, Element, Node }
 import ./outline { Whole }
 import ./reading { is_read_as_planned, is_within_model }
 import ./references {
-  as_reference, can_mean, has_field_at, is_resolved, is_rewritten, has_one_field, may_mean_top,
-  names_in, stays_on_page,
+  as_reference, can_mean, has_field_at, is_resolved, is_rewritten, has_one_field, names_in,
+  needs_no_target, stays_on_page,
 }
 import ./spelling { html_of, value_of, written_value }
 import ./writer { Plan }
@@ -86,7 +86,10 @@ spec fn has_right_value(plan: Plan, at: Size, element: Element, index: Size) -> 
   if attribute.name.text == "id" { return written_id(plan, at) == value and is_word(value) }
 
   names = names_in(element.tag, attribute) else return value == attribute.value.bytes
-  if may_mean_top(attribute, names) and value == attribute.value.bytes { return true }
+  if needs_no_target(plan.outline, at, attribute, names) and value == attribute.value.bytes {
+    return true
+  }
+
   words = if is_list(element.tag, attribute.name) { value.word_list() } else { [value] }
   words.size == names.size
     and every i in 0..names.size { points_at(plan, at, attribute, names[i], words[i]) }

@@ -93,7 +93,7 @@ pub fn trusted(take name: AttributeName, value: Code) -> Attribute {
 
 // Whether an address will be accepted as a link's `href`. Ask this of one that a visitor gave,
 // since one bad link has the whole page refused. An address that begins with # isn't safe, as it
-// has to name an id.
+// may have to name an id.
 pub fn is_safe_link(address: Str) -> Bool {
   addresses.has_safe_scheme(address) and not addresses.as_read(address).starts_with("#")
 }
