@@ -57,6 +57,8 @@ internal fn Element.is_hidden_input(self) -> Bool {
 // Adds classes to an element, or to each outermost element of anything else. They're merged with
 // those that it has.
 pub fn Node.with_class(take self, classes: Str) -> Node {
+  claim never panics
+
   @edit_outermost((edit element) => element.attributes.push(Attribute {
     name: "class",
     value: classes,
@@ -69,6 +71,8 @@ pub fn Node.with_class(take self, classes: Str) -> Node {
 // it from counting as a block. Use it where a style sheet makes a block inline, hidden or
 // preformatted.
 pub fn Node.unindented(take self) -> Node {
+  claim never panics
+
   @edit_outermost((edit element) => element.keeps_whitespace = true)
   self
 }

@@ -48,8 +48,7 @@ test "a leading line feed survives in pre and textarea" {
   expect outcome(el(:pre, [text("\r\nx")])) == "<pre>&#13;\nx</pre>"
 }
 
-fn wrapped(times: Int, wrap: fn(take Node) -> Node) -> Node {
-  var node = text("x")
+fn wrapped(times: Int, wrap: fn(take Node) -> Node, take node: Node = text("x")) -> Node {
   for _ in 0..times { node = wrap(node) }
   node
 }
@@ -66,6 +65,13 @@ test "a very deep tree is refused before the stack runs out" {
   expect render_part(wrapped(4095, inner => group([inner]))) == "x"
   expect outcome(wrapped(4096, inner => group([inner])))
     == "this is nested more than 4096 levels deep"
+}
+
+test "with_class and unindented reach as deep as a tree may go" {
+  deepest = wrapped(4095, inner => group([inner]), el(:p))
+  expect render_part(deepest.with_class("a")) == `<p class="a"></p>`
+  block = wrapped(4094, inner => group([inner]), el(:div, [el(:p)]))
+  expect render_part(block.unindented(), :indented) == "<div><p></p></div>"
 }
 
 expect Tag.all.all(tag => (tag.holds is :void) == html.is_void(tag.name))
