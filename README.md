@@ -93,6 +93,7 @@ The proofs stop in three places:
   Indexes and sums that aren't proved safe are checked at run time.
 - They begin at the finished tree. The calls that build it, such as `element`, `flag`, `trusted`,
   `with_class` and `unindented`, are only tested, and so is looking an attribute up by its name.
+  But `with_class` and `unindented` are proved never to panic, however deep the tree is.
 - They know nothing of your style sheets or scripts.
 
 The tables, and the tests' models of them, were written without a copy of the HTML standard at hand.

@@ -6,11 +6,12 @@ pub type Code { internal readonly text: Text }
 
 pub Code is FromLiteral<()> {
   fn plan(pieces: [Str], _known: [()?]) -> Str fails Refused {
-    if hazard_in(pieces[0]) is some(hazard) {
+    [source] = pieces else fail Refused { message: "Code can't have an interpolation." }
+    if hazard_in(source) is some(hazard) {
       fail Refused { message: "Code can't contain {hazard}. Put a backslash after its <." }
     }
 
-    pieces[0]
+    source
   }
 
   fn fill(plan: Str, .._holes: ()) -> Code { Code { text: plan } }

@@ -21,7 +21,7 @@ internal type Role = plain | classes | id | reference | references | map_referen
 
 pub AttributeName is FromLiteral<()> {
   fn plan(pieces: [Str], _known: [()?]) -> AttributeName fails Refused {
-    name = pieces[0]
+    [name] = pieces else fail Refused { message: "A name can't have an interpolation." }
     if not is_known(name) {
       fail Refused { message: "HTML has no attribute {name}. One of your own begins with data-." }
     }

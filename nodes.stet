@@ -1,9 +1,15 @@
 // The tree that callers build. Nothing here is checked until it's rendered, since what an element
 // may hold depends on where it ends up.
 
+// A tree may be of any depth until it's rendered, so this rules out running out of stack too.
+must not panic
+
 import ./code { Code }
 import ./names { AttributeName }
 import ./tags { Tag }
+
+// This counts every kind of node, and keeps each walk of a tree within the stack.
+internal const max_node_depth = 4096
 
 // A piece of a page: an element, some text, or several of those.
 pub type Node { internal shape: Shape }
@@ -57,9 +63,7 @@ internal fn Element.is_hidden_input(self) -> Bool {
 // Adds classes to an element, or to each outermost element of anything else. They're merged with
 // those that it has.
 pub fn Node.with_class(take self, classes: Str) -> Node {
-  claim never panics
-
-  @edit_outermost((edit element) => element.attributes.push(Attribute {
+  @edit_outermost(max_node_depth, (edit element) => element.attributes.push(Attribute {
     name: "class",
     value: classes,
   }))
@@ -71,19 +75,22 @@ pub fn Node.with_class(take self, classes: Str) -> Node {
 // it from counting as a block. Use it where a style sheet makes a block inline, hidden or
 // preformatted.
 pub fn Node.unindented(take self) -> Node {
-  claim never panics
-
-  @edit_outermost((edit element) => element.keeps_whitespace = true)
+  @edit_outermost(max_node_depth, (edit element) => element.keeps_whitespace = true)
   self
 }
 
-// allow(may-not-terminate): it only goes down through the groups, fragments and slots of a tree.
-fn Node.edit_outermost(edit self, change: fn(edit Element)) {
+// Goes down at most `levels`. An element below `max_node_depth` needs no change, since any tree
+// that has it will be refused.
+fn Node.edit_outermost(edit self, levels: Size, change: fn(edit Element)) {
+  require levels <= max_node_depth
+  decreases levels
+
+  if levels == 0 { return }
   match edit @shape {
     :element(element) => change(edit element)
     :text(_) => {}
     :group(children) | :fragment(_, children) | :slot(children) => {
-      for edit child in children { child.edit_outermost(change) }
+      for edit child in children { child.edit_outermost(levels - 1, change) }
     }
   }
 }

@@ -3,15 +3,12 @@
 // and slots.
 
 import ./listing { Entry, Place, copies_in, copy_count, entries, entries_of_first, listing_of }
-import ./nodes { Element, Node }
+import ./nodes { Element, Node, max_node_depth }
 import ./problems { Landmark, Problem, Reason, Step }
 import ./tags { Tag }
 
 // Browsers put anything that's deeper than this beside its parent, and not inside it.
 const max_element_depth = 512
-
-// This counts every kind of node, and keeps the walk within the stack.
-const max_node_depth = 4096
 
 // A page is one `html` element, and a part is whatever a `body` may hold. `depth` counts the
 // elements that are taken to be around it, which for a part are an `html` and a `body`.
