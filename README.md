@@ -78,7 +78,7 @@ gives the bytes.
 
 | Rule | Proved | Only tested |
 |-|-|-|
-| Text stays text | Every text and value is escaped. Escaped text has no angle bracket or quote, and no ESC, which could switch a browser to another character set. It decodes to what was given, unless it had a NUL or an ESC. An attribute's name is a plain word. No text is written in a `script`, a `style` or an `iframe`. An event handler or a `srcdoc` has to be `trusted`, and so does an address that `is_safe_address` refuses. | That text with an ESC decodes too. Which addresses `is_safe_address` refuses. That a misspelled name, a name or code that isn't a literal, and code that could end its element all stop the build, which test/misuse.sh tries. |
+| Text stays text | Every text and value is escaped. Escaped text has no angle bracket or quote, and no ESC, which could switch a browser to another character set. It decodes to what was given, unless it had a NUL. The decoder is Stet's, with our own rule for a numbered reference such as ESC's. An attribute's name is a plain word. No text is written in a `script`, a `style` or an `iframe`. An event handler or a `srcdoc` has to be `trusted`, and so does an address that `is_safe_address` refuses. | That text with a NUL reads back with U+FFFD in its place. Which addresses `is_safe_address` refuses. That a misspelled name, a name or code that isn't a literal, and code that could end its element all stop the build, which test/misuse.sh tries. |
 | A browser reads what was meant | In a part, Stet's model of a browser's tokenizer finds just the tags and attributes that were meant. That leaves out a part with a `script`, `iframe`, `textarea` or `noscript`, or with `_`, `.` or `:` in an attribute's name. | The same for whole pages and those parts, by reading random pages back with a tokenizer. |
 | A browser keeps the tree | No link, button, form or label is inside another of its kind, and no table, list, heading or other block is inside a paragraph, at any depth. An `hr` in a `select` is the one exception. | The rest of the table, the order of children, the limits on depth and the paths. Short chains of tags and short lists of children are compared with a model of the standard, for what's accepted as well as what's refused. Those chains and random pages are compared with a model of a browser's tree building. |
 | Ids are unique | No two elements are written with the same id. | How an id is spelled, including that the page's are kept as they are, and that a repeated one is refused. |

@@ -29,6 +29,12 @@ test "an ESC reads back as itself, whatever is around it" (before: Text, after: 
   expect html.tokens(source) is [:start(tag)] and tag.get("alt") == given.replace("\0", "\u{fffd}")
 }
 
+test "an ESC and the text of its reference are kept apart" {
+  source = render_part(el(:p, [text("\u{1b}$B&#27;")]))
+  expect source == "<p>&#27;$B&amp;#27;</p>"
+  expect html.unescape(source) == "<p>\u{1b}$B&#27;</p>"
+}
+
 // In ISO-2022-JP, all that's between these two sequences is Japanese text, including the quote that
 // ends the first value. So `onerror` would become an attribute.
 test "text can't switch a browser to another character set" {
