@@ -32,6 +32,11 @@ test "class lists are merged where the first one stood" {
     == `<p class="k"><b></b></p>x<hr class="k">`
 }
 
+test "two classes that are written alike are one" {
+  expect outcome(element(:p, [class("a\0"), class("b"), class("a\u{fffd}")]))
+    == "<p class=\"a\u{fffd} b\"></p>"
+}
+
 type Word = red | green | blue | gray
 
 test "merging loses no class and repeats none" (lists: List<List<Word>>) {
