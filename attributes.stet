@@ -1,6 +1,7 @@
 // Checks each element's attributes, and merges those that are lists.
 
 import ./addresses { has_safe_scheme, is_inline_image, stays_on_site }
+import ./escape { escaped }
 import ./names { AttributeName }
 import ./nodes { Attribute }
 import ./outline { Outline }
@@ -83,7 +84,7 @@ internal fn merge(words: [Str]) -> List<Str> {
   claim every word in words { result.has(word) }
   claim every word in result { words.has(word) }
   claim every i in 0..result.size {
-    every j in 0..i { result[i] != result[j] }
+    every j in 0..i { escaped(result[i].bytes) != escaped(result[j].bytes) }
   }
 
   var seen = Set<Str>(), merged = List<Str>()

@@ -50,6 +50,25 @@ test "merging loses no class and repeats none" (lists: List<List<Word>>) {
     == if expected.is_empty() { "<hr>" } else { "<hr class=\"{expected.join(" ")}\">" }
 }
 
+test "a browser reads each class once, however it was spelled" {
+  spellings: List<Str> = [
+    "\0",
+    "\u{fffd}",
+    "\0\u{fffd}",
+    "\u{fffd}\0",
+    "\u{1b}",
+    "&#27;",
+    "&",
+    "&amp;",
+  ]
+  given = [each(spellings), each(spellings), each(spellings)]
+  var expected = List<Text>()
+  for word in given { expected.push_unique(word.replace("\0", "\u{fffd}")) }
+
+  source = render_part(element(:hr, [class("{given[0]} {given[1]}")]).with_class(given[2]))
+  expect html.tokens(source) is [:start(tag)] and tag.get("class") == expected.join(" ")
+}
+
 test "two long runs of lists on one element are merged within the time limit" {
   lists = List.filled(200_000, class("a")) + List.filled(200_000, attribute("aria-owns", "x"))
   expect outcome(group([element(:hr, lists), element(:hr, [id("x")])]))
