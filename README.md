@@ -86,7 +86,7 @@ gives the bytes.
 | References find their target | Each name in a reference is replaced by the id of an element that was given that name in the same copy, or in the page if it's `on_page`. An address's name is percent-decoded only if no id there is spelled that way. If it names no id either way, `#`, `#top` and an address that begins with `#/`, `#!` or `#:~:` are left as they are. Any other value is kept. | Which attributes are references or lists, which characters of an address a browser ignores, that the target is the right kind of element, and that a browser won't find another in its place. |
 | A browser can reach the target | If a `base` has an `href`, no other element is given an address that begins with `#`. A reference's target, or a field that a label holds, is only in a `noscript` if the referring element or the label is in the same one. A cell and its `headers` have the same nearest table. | Which attributes are addresses. |
 | Indenting leaves text alone | A line is only broken at the edge of a block, or in the head. None is broken at any depth in an element that has text as a child, or is inline, preformatted, hidden, editable or `unindented`. Nor is one broken between `</body>` and `</html>` if the body is such an element, since a browser would move it inside. Compact HTML gets no breaks. | Which tags are inline, which `style` values stop an element counting as a block, and that lines are broken at all. |
-| Classes are merged | An element's lists of one name are written as one, which has each of their words once, in the order they first appear. | That `class` is such a list. |
+| Classes are merged | An element's lists of one name are written as one, which has each of their words once, in the order they first appear. A NUL counts as U+FFFD, and no two of the words are written alike. | That `class` is such a list. |
 
 The proofs stop in three places:
 - They say nothing of a call that fails or panics. That a good page is accepted is only tested.

@@ -1,7 +1,7 @@
 // Checks each element's attributes, and merges those that are lists.
 
 import ./addresses { has_safe_scheme, is_inline_image, stays_on_site }
-import ./escape { escaped }
+import ./escape { escaped, escaping_is_one_to_one }
 import ./names { AttributeName }
 import ./nodes { Attribute }
 import ./outline { Outline }
@@ -80,6 +80,8 @@ internal spec fn first_uses(words: [List<u8>]) -> [List<u8>] {
 
 // Returns each word once, in the order in which they first appear.
 internal fn merge(words: [Str]) -> List<Str> {
+  proved require every word in words { not word.has(0) }
+
   claim result == first_uses(words)
   claim every word in words { result.has(word) }
   claim every word in result { words.has(word) }
@@ -95,6 +97,12 @@ internal fn merge(words: [Str]) -> List<Str> {
     if seen.has(word) { continue }
     seen.add(word)
     merged.push(word)
+  }
+
+  prove every i in 0..merged.size {
+    every j in 0..i { escaped(merged[i].bytes) != escaped(merged[j].bytes) }
+  } by {
+    escaping_is_one_to_one(merged[i].bytes, merged[j].bytes)
   }
 
   merged

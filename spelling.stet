@@ -88,7 +88,7 @@ internal spec fn written_value(plan: Plan, at: Size, element: Element, index: Si
   if any earlier in 0..index { element.attributes[earlier].name.text == name.text } { return none }
 
   words = words_of(plan, at, element, name.text, element.attributes.size)
-  if words.size == 0 { none } else { first_uses(words).join(" ") }
+  if words.size == 0 { none } else { first_uses(without_nuls(words)).join(" ") }
 }
 
 // The words of the attributes with this name, among the first `count`.
@@ -104,6 +104,10 @@ internal spec fn words_of(
   before = words_of(plan, at, element, name, count - 1)
   if element.attributes[count - 1].name.text != name { return before }
   before + value_of(plan, at, element, count - 1).word_list()
+}
+
+internal spec fn without_nuls(words: [List<u8>]) -> [List<u8>] {
+  words.map(word => word.replace("\0", "\u{fffd}"))
 }
 
 internal spec fn value_of(plan: Plan, at: Size, element: Element, index: Size) -> [u8] {

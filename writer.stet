@@ -1,6 +1,6 @@
 // Writes an outline that has been checked.
 
-import ./attributes { is_list, merge }
+import ./attributes { first_uses, is_list, merge }
 import ./escape { add_escaped, escaped }
 import ./indenting { Breaks }
 import ./nodes { Attribute, Element }
@@ -8,7 +8,7 @@ import ./outline { Outline }
 import ./references { Rewrites }
 import ./spelling {
   attributes_html, html_at, html_between, html_of, leads_with_line_feed, new_line, value_of,
-  words_of, written_value,
+  without_nuls, words_of, written_value,
 }
 
 // A page, with the ids, references and line breaks that were chosen for it.
@@ -86,7 +86,7 @@ fn Plan.write_attributes(self, edit out: Text, at: Size, element: Element) {
       write_attribute(edit out, name, @rewrites.get((at, index)) else attribute.value)
     } else if is_first_of_its_name(element.attributes, index) {
       words = @gather_words(at, element, name)
-      if not words.is_empty() { write_attribute(edit out, name, merge(words).join(" ")) }
+      if not words.is_empty() { write_attribute(edit out, name, merged_list(words)) }
     }
   }
 }
@@ -118,6 +118,21 @@ fn Plan.gather_words(self, at: Size, element: Element, name: Str) -> List<Str> {
   }
 
   words
+}
+
+// A NUL is written as U+FFFD, so it's replaced before the words are compared.
+fn merged_list(words: [Str]) -> Text {
+  claim result.bytes == first_uses(without_nuls(words)).join(" ")
+
+  if not words.any(word => word.has(0)) {
+    prove without_nuls(words) == words
+    return merge(words).join(" ")
+  }
+
+  replaced = words.map(word => word.replace("\0", "\u{fffd}"))
+  written = replaced.map(word => word[..])
+  prove without_nuls(words) == written
+  merge(written).join(" ")
 }
 
 fn write_attribute(edit out: Text, name: Str, value: Str) {

@@ -2,7 +2,16 @@
 
 part of escape
 
-internal proof fn reads_back(text: [u8]) {
+internal proof fn escaping_is_one_to_one(first: [u8], second: [u8]) {
+  require not first.has(0), not second.has(0)
+
+  claim first == second or escaped(first) != escaped(second)
+
+  reads_back(first)
+  reads_back(second)
+}
+
+proof fn reads_back(text: [u8]) {
   decreases text.size
 
   claim text.has(0) or decoded(escaped(text)) == some(text)
