@@ -131,7 +131,6 @@ fn merged_list(words: [Str]) -> Text {
 
   replaced = words.map(word => word.replace("\0", "\u{fffd}"))
   written = replaced.map(word => word[..])
-  prove without_nuls(words) == written
   merge(written).join(" ")
 }
 

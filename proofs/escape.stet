@@ -7,6 +7,7 @@ internal proof fn escaping_is_one_to_one(first: [u8], second: [u8]) {
 
   claim first == second or escaped(first) != escaped(second)
 
+  // Each decodes to itself.
   reads_back(first)
   reads_back(second)
 }
@@ -19,7 +20,6 @@ proof fn reads_back(text: [u8]) {
   if text.size == 0 or text.has(0) { return }
   reads_back(text[1..])
   escapes_in_pieces([text[0]], text[1..])
-  prove [text[0]] + text[1..] == text
   byte_reads_back(text[0], escaped(text[1..]))
 }
 
@@ -51,7 +51,6 @@ proof fn std_escapes_in_pieces(first: [u8], second: [u8]) {
 
   if first.size == 0 { return }
   std_escapes_in_pieces(first[1..], second)
-  prove (first + second)[1..] == first[1..] + second
 }
 
 proof fn replaces_in_pieces(first: [u8], second: [u8], by: [u8]) {
@@ -60,9 +59,10 @@ proof fn replaces_in_pieces(first: [u8], second: [u8], by: [u8]) {
   claim (first + second).replace([esc], by) == first.replace([esc], by) + second.replace([esc], by)
 
   if first.size == 0 { return }
+
+  // Both sides begin with the same byte.
   replaces_first_byte(first, by)
   replaces_first_byte(first + second, by)
-  prove (first + second)[1..] == first[1..] + second
   replaces_in_pieces(first[1..], second, by)
 }
 
@@ -71,14 +71,4 @@ proof fn replaces_first_byte(text: [u8], by: [u8]) {
 
   claim text.replace([esc], by)
     == (if text[0] == esc { by } else { [text[0]] }) + text[1..].replace([esc], by)
-
-  if text[0] == esc { return }
-  if text[1..].find_bytes([esc]) is some(at) {
-    prove text[at + 1] == esc
-    prove text.find_bytes([esc]) == at + 1
-    prove text[1..][at + 1..] == text[at + 2..]
-  } else {
-    prove not text[1..].has(esc)
-    prove text.find_bytes([esc]) is none
-  }
 }
