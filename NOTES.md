@@ -35,6 +35,7 @@ None.
 - Outside text needs no `trusted` as a `style`, a `meta` refresh, a style sheet's address on any
   site, or a script's address on this one. `srcset`, `imagesrcset` and `ping` aren't checked.
 - Code can't contain `</script`, `</style`, `</noscript` or `<!--`.
+- Two classes that differ only in NUL against U+FFFD are one class.
 - A NUL in text or a value is written as U+FFFD, and an ESC as `&#27;`. A line feed at the start of
   a `pre` or a `textarea` is doubled in both layouts, because a browser drops one.
 - An id can't be empty, or have a space or any character below it, and nor can the name of a

@@ -84,7 +84,7 @@ gives the bytes.
 | Ids are unique | No two elements are written with the same id. | How an id is spelled, including that the page's are kept as they are, and that a repeated one is refused. |
 | Labels find their field | A label's `for` is written as the id of a field that was given that name in the same copy. A label outside every fragment may also name a field whose id is `on_page`. Every label names a field or holds one, and holds no other. | Telling that an `input` is hidden, and so isn't a field. |
 | References find their target | Each name in a reference is replaced by the id of an element that was given that name in the same copy, or in the page if it's `on_page`. An address's name is percent-decoded only if no id there is spelled that way. If it names no id either way, `#`, `#top` and an address that begins with `#/`, `#!` or `#:~:` are left as they are. Any other value is kept. | Which attributes are references or lists, which characters of an address a browser ignores, that the target is the right kind of element, and that a browser won't find another in its place. |
-| A browser can reach the target | If a `base` has an `href`, no other element is given an address that begins with `#`. A reference's target, or a field that a label holds, is only in a `noscript` if the referring element or the label is in the same one. A cell and its `headers` have the same nearest table. | Which attributes are addresses. |
+| A browser can reach the target | If a `base` has an `href`, no other element is given an address that begins with `#`. A reference's target, or a field that a label holds, is only in a `noscript` if the referring element or the label is in the same one. A cell and its `headers` have the same nearest table. | Which attributes are addresses, and that a target within reach is accepted. |
 | Indenting leaves text alone | A line is only broken at the edge of a block, or in the head. None is broken at any depth in an element that has text as a child, or is inline, preformatted, hidden, editable or `unindented`. Nor is one broken between `</body>` and `</html>` if the body is such an element, since a browser would move it inside. Compact HTML gets no breaks. | Which tags are inline, which `style` values stop an element counting as a block, and that lines are broken at all. |
 | Classes are merged | An element's lists of one name are written as one, which has each of their words once, in the order they first appear. A NUL counts as U+FFFD, and no two of the words are written alike. | That `class` is such a list. |
 
@@ -93,7 +93,8 @@ The proofs stop in three places:
   Indexes and sums that aren't proved safe are checked at run time.
 - They begin at the finished tree. The calls that build it, such as `element`, `flag`, `trusted`,
   `with_class` and `unindented`, are only tested, and so is looking an attribute up by its name.
-  But `with_class` and `unindented` are proved never to panic, however deep the tree is.
+  But `with_class` and `unindented` are proved never to panic, however deep the tree is, if the
+  stack has room for 4,096 levels.
 - They know nothing of your style sheets or scripts.
 
 The tables, and the tests' models of them, were written without a copy of the HTML standard at hand.
