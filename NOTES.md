@@ -6,17 +6,19 @@ None.
 ## Rules that must always hold
 1. What a visitor typed stays text. It never becomes a tag, an attribute or a script, and it reads
    back as it was typed, apart from a NUL.
-2. A browser builds the tree that I wrote. If it wouldn't, I get the path to the misplaced element
-   and no HTML.
+2. A browser builds the tree that I wrote, as SVG inside an `svg` and as HTML outside it. If it
+   wouldn't, I get the path to the misplaced element and no HTML.
 3. No two elements of my page have the same id, however often I repeat a fragment.
 4. A label points to the field in its own copy of a fragment. A browser can reach the target of
    every reference on my page, whether or not scripts run.
-5. Indenting never adds whitespace within running text or preformatted content.
+5. Indenting never adds whitespace within running text, preformatted content or an `svg`.
 6. Merging class lists loses no class, and repeats none.
+7. Each copy of a drawing is painted, clipped and masked by its own definitions, unless I ask for
+   the page's, and no drawing depends on itself.
 
 ## Other rules that a user would notice
 - Only the first problem is reported. Depth is checked first, then nesting, the order of children,
-  attributes, ids and references.
+  attributes, ids, references and loops.
 - In a path, `p[2]` is its parent's second `p`, `card()` is a fragment, and groups don't appear.
 - Elements nest at most 512 deep, counting `html` and `body`, since browsers flatten anything
   deeper. Nodes of every kind nest at most 4,096 deep.
@@ -30,7 +32,8 @@ None.
 - Giving an attribute twice is refused, except that classes and lists of references are merged. A
   list that comes to nothing is left out.
 - An address may be relative, or use http, https, mailto, tel or sms, and an `img` may have a
-  `data:image/` one. That of a `script` or a `base` has to stay on the site. `trusted` lifts these.
+  `data:image/` one. That of a `script`, a `base`, a `use` or a gradient has to stay on the site.
+  `trusted` lifts these.
 - An unsafe link has the page refused, with the path to the link. Nothing is quietly replaced.
 - Outside text needs no `trusted` as a `style`, a `meta` refresh, a style sheet's address on any
   site, or a script's address on this one. `srcset`, `imagesrcset` and `ping` aren't checked.
@@ -52,8 +55,10 @@ None.
 - An address's name is looked for as it's spelled, and then percent-decoded once as UTF-8, in the
   same scope. If neither is found, `#`, `#top` and one that begins with `#/`, `#!` or `#:~:` are
   written as given. Any other is refused, such as `#%74op`, `#%2Finbox` or `#intro:~:text=word`.
+  The name in a `use`, a gradient or a `url(#name)` is found in the same way, but has to be an id.
 - A page is refused if a browser would find another element in place of a target: an earlier `map`
-  whose `name` is the id that a `usemap` means, or an id that's a link's target percent-encoded.
+  whose `name` is the id that a `usemap` means, or an id that's the percent-encoded target of an
+  address or a `url(#name)`.
 - Only what's inside a `noscript` may refer to an element in it, or be the label of a field in it.
   A reference may lead out of a `noscript`, or to the `noscript` itself.
 - A cell and each of its `headers` have to have the same nearest table.
@@ -64,3 +69,9 @@ None.
   `hidden`, `popover` or `contenteditable`, or whose `style` mentions `white-space`, `display`,
   `float`, `position` or `user-modify`, sets `all`, or has a comment or a backslash.
 - Indenting doesn't read style sheets, even the page's own.
+- Every SVG element but `title` and `desc` takes the attributes for painting and text, as in the SVG
+  standard. HTML's other global attributes, such as `hidden` and `title`, are refused in SVG, even
+  on an `a`. `xlink:href`, `cursor`, `filter` and the markers' attributes stop the build.
+- An SVG element with a `tabindex` can't be in a link or a button, just as an HTML one can't.
+- Nothing may come before a `url(#name)`, not even a space. Spaces around the name are dropped, in
+  quotes too. Without quotes, the name ends at the first `)`. A `url(` in the name is part of it.
