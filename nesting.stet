@@ -178,6 +178,7 @@ fn is_named_part(ancestors: [Tag], tag: Tag) -> Bool {
   match ancestors {
     [.., :dl, :div] => tag is :dt | :dd | :script
     [.., :head, :noscript] => tag is :link | :meta | :style
+    [.., host, :a] if host.is_always_svg() => names_part(host, tag)
     [.., parent] => names_part(parent, tag)
     [] => false
   }

@@ -29,7 +29,14 @@ test "a short chain is accepted just if the standard allows it, and a browser th
   set_time_limit(120s)
 
   var seen = Set<Tag>()
-  starts: List<List<Tag>> = [[], [:html, :head], [:html, :body], [:html, :body, :table, :tbody]]
+  starts: List<List<Tag>> = [
+    [],
+    [:html, :head],
+    [:html, :body],
+    [:html, :body, :table, :tbody],
+    [:html, :body, :svg],
+    [:html, :body, :svg, :a],
+  ]
   for start in starts {
     var ancestors = copy start, names = start.map(tag => "{tag.name}")
     explore(edit ancestors, edit names, 3, edit seen)

@@ -24,6 +24,12 @@ const headings = set_of("h1 h2 h3 h4 h5 h6")
 const has_implied_end = set_of("dd dt li optgroup option p rp rt")
 const never_in_body = set_of("html head body caption col colgroup tbody td tfoot th thead tr")
 
+// The names that a browser knows in SVG and not in HTML, as its tokenizer gives them.
+const only_in_svg = set_of("""
+  circle clippath defs desc ellipse g line lineargradient mask path polygon polyline radialgradient
+  rect stop symbol text tspan use
+  """)
+
 // Whether `name` is open, with none of `limits` opened since.
 fn is_open(open: [Text], name: Str, limits: Set<Text>) -> Bool {
   for each_open in reverse open {
@@ -34,10 +40,12 @@ fn is_open(open: [Text], name: Str, limits: Set<Text>) -> Bool {
   false
 }
 
-// Whether a start tag simply becomes a child of the last element that's open.
+// Whether a start tag simply becomes a child of the last element that's open, in its own language.
 pub fn keeps_element(open: [Text], name: Str) -> Bool {
   current = open.last() else return name == "html"
   if html.is_void(current) { return false }
+  if open.has("svg") { return keeps_in_svg(current, name) }
+  if only_in_svg.has(name.lower_ascii()) { return false }
   if current == "noscript" and open.has("head") { return name is "link" | "meta" | "style" }
 
   match current {
@@ -52,6 +60,13 @@ pub fn keeps_element(open: [Text], name: Str) -> Bool {
     "optgroup" => name is "option" | "script"
     else => keeps_in_body(open, current, name)
   }
+}
+
+// A tag in a `title` or a `desc` is read as HTML. Elsewhere one of HTML's either closes the `svg`
+// or becomes an SVG element of that name.
+fn keeps_in_svg(current: Str, name: Str) -> Bool {
+  current is not "title" | "desc"
+    and (only_in_svg.has(name.lower_ascii()) or name is "svg" | "a" | "title")
 }
 
 fn keeps_in_body(open: [Text], current: Str, name: Str) -> Bool {
@@ -104,6 +119,9 @@ test "the model notices the well-known rearrangements" {
     "<li><div><li></li></div></li>",
     "<br></br>",
     "<b>",
+    "<svg><g><p></p></g></svg>",
+    "<svg><desc><a></a></desc></svg>",
+    "<clipPath></clipPath>",
   )
 
   expect not keeps_page("<html><head></head><body>{body}</body></html>")

@@ -22,10 +22,11 @@ fn Expected.add(edit self, drafts: [Draft], copies: [Int]) {
         @add(draft.children, copies + [@copy_count])
       }
       :element(tag, extras) => {
-        @elements.push(Placed { tag: tag.name, extras, copy_number: copies.last() else 0 })
-        @shape.add("\0{tag.name}\0")
+        name = tag.name.lower_ascii()  // That's how a tokenizer gives it.
+        @elements.push(Placed { tag: name, extras, copy_number: copies.last() else 0 })
+        @shape.add("\0{name}\0")
         @add(draft.children, copies)
-        if not html.is_void(tag.name) { @shape.add("\0/{tag.name}\0") }
+        if not html.is_void(name) { @shape.add("\0/{name}\0") }
       }
     }
   }

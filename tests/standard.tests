@@ -7,7 +7,7 @@ import ./browser { set_of }
 const phrasing = set_of("""
   a abbr area audio b bdi bdo br button canvas cite code data datalist del dfn em embed i iframe img
   input ins kbd label link map mark meter noscript object output picture progress q ruby s samp
-  script select small span strong sub sup textarea time u var video wbr
+  script select small span strong sub sup svg textarea time u var video wbr
   """)
 
 const other_flow = set_of("""
@@ -25,7 +25,7 @@ const takes_phrasing = set_of("""
   p pre progress q rt ruby s samp small span strong sub summary sup time u var
   """)
 
-const takes_only_text = set_of("option rp textarea title")
+const takes_only_text = set_of("desc option rp textarea title")
 const transparent = set_of("a audio canvas del ins map noscript object video")
 const interactive = set_of("a button details embed iframe input label select textarea")
 const headings = set_of("h1 h2 h3 h4 h5 h6")
@@ -55,6 +55,18 @@ table named_children(parent: Str) -> Str {
   else                          => ""
 }
 
+const shapes = "path rect circle ellipse line polyline polygon"
+
+// The part of SVG that the package has.
+table svg_children(parent: Str) -> Text {
+  "svg" or "g" or "defs" or "symbol" or "mask" => "svg g defs symbol mask {shapes} linearGradient radialGradient clipPath use text a title desc"
+  "linearGradient" or "radialGradient"         => "stop title desc"
+  "clipPath"                                   => "{shapes} use text title desc"
+  "text" or "tspan"                            => "tspan a title desc"
+  "title" or "desc"                            => ""
+  else                                         => "title desc"
+}
+
 // Whether `name` may be a child of the last element that's open.
 pub fn allows_element(open: [Text], name: Str) -> Bool {
   if open.is_empty() { return name == "html" }
@@ -62,6 +74,7 @@ pub fn allows_element(open: [Text], name: Str) -> Bool {
   if open is [.., "dl", "div"] { return name is "dd" | "dt" | "script" }
   if name == "area" and not open.has("map") { return false }
   if open.any(ancestor => rules_out(ancestor, name)) { return false }
+  if open.has("svg") { return svg_children(host_of(open)).words().has(name) }
   if named_children(open[open.size - 1]).words().has(name) { return true }
 
   host = host_of(open)
@@ -72,7 +85,10 @@ pub fn allows_element(open: [Text], name: Str) -> Bool {
 pub fn allows_text(open: [Text]) -> Bool {
   if open.is_empty() or open is [.., "dl", "div"] { return false }
   host = host_of(open)
-  takes_flow.has(host) or takes_phrasing.has(host) or takes_only_text.has(host)
+  takes_flow.has(host)
+    or takes_phrasing.has(host)
+    or takes_only_text.has(host)
+    or host is "text" | "tspan"
 }
 
 fn host_of(open: [Text]) -> Text {
