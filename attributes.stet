@@ -29,21 +29,24 @@ spec fn is_harmless(tag: Tag, attribute: Attribute) -> Bool {
 internal fn check_attributes(outline: Outline) fails Problem {
   claim if succeeds { has_no_outside_code(outline) }
 
+  var svg_end = 0
   for at, item in outline.items {
     :element(element) = item.content else continue
+    if element.tag is :svg { svg_end = max(svg_end, item.end) }
+    is_svg = at < svg_end
     for index, attribute in element.attributes {
-      if refusal(element.tag, attribute, element.attributes[..index]) is some(reason) {
+      if refusal(element.tag, is_svg, attribute, element.attributes[..index]) is some(reason) {
         fail outline.problem(at, reason)
       }
     }
   }
 }
 
-fn refusal(tag: Tag, attribute: Attribute, earlier: [Attribute]) -> Reason? {
+fn refusal(tag: Tag, is_svg: Bool, attribute: Attribute, earlier: [Attribute]) -> Reason? {
   claim if result is none { is_harmless(tag, attribute) }
 
   name = attribute.name
-  if not name.suits(tag) { return :attribute_not_allowed(name.text) }
+  if not name.suits(tag, is_svg) { return :attribute_not_allowed(name.text) }
 
   // A browser would silently keep only the first.
   if not is_list(tag, name) and earlier.any(other => other.name.text == name.text) {

@@ -1,13 +1,15 @@
-// The attributes of HTML: which elements have each, and what its value means.
+// The attributes of HTML and SVG: which elements have each, and what its value means.
 
 import ./tags { Tag }
 
 // An attribute's name. It can only be written as a string literal with no interpolation, so it
-// never comes from outside data, and a name that HTML doesn't have stops the build.
+// never comes from outside data, and a name that neither language has stops the build.
 pub type AttributeName {
   internal readonly text: Text,
   internal readonly role: Role,
   is_global: Bool,
+  is_svg_global: Bool,
+  is_presentation: Bool,
 }
   // A name has nothing that could end it or its tag, and it's never given another name's role.
   claim is_plain_name(@text.bytes) and @role == role_of(@text)
@@ -23,17 +25,28 @@ pub AttributeName is FromLiteral<()> {
   fn plan(pieces: [Str], _known: [()?]) -> AttributeName fails Refused {
     [name] = pieces else fail Refused { message: "A name can't have an interpolation." }
     if not is_known(name) {
-      fail Refused { message: "HTML has no attribute {name}. One of your own begins with data-." }
+      fail Refused {
+        message: "HTML has no attribute {name}, and nor has our SVG. One of your own begins with data-.",
+      }
     }
 
-    AttributeName { text: name, role: role_of(name), is_global: is_global(name) }
+    AttributeName {
+      text: name,
+      role: role_of(name),
+      is_global: is_global(name),
+      is_svg_global: is_svg_global(name),
+      is_presentation: lists(presentation_attributes, name),
+    }
   }
 
   fn fill(plan: AttributeName, .._holes: ()) -> AttributeName { plan }
 }
 
-internal fn AttributeName.suits(self, tag: Tag) -> Bool {
-  @is_global or lists(own_attributes(tag), @text)
+internal fn AttributeName.suits(self, tag: Tag, is_svg: Bool) -> Bool {
+  if not is_svg { return @is_global or lists(own_attributes(tag), @text) }
+  @is_svg_global
+    or (@is_presentation and tag is not :title | :desc)
+    or lists(own_svg_attributes(tag), @text)
 }
 
 table role_of(name: Str) -> Role {
@@ -52,13 +65,28 @@ table role_of(name: Str) -> Role {
 fn is_event_handler(name: Str) -> Bool { name.strip_prefix("on") is some(event) and is_word(event) }
 
 fn is_known(name: Str) -> Bool {
-  is_word(name) and (is_global(name) or Tag.all.any(tag => lists(own_attributes(tag), name)))
+  if not is_word(name) and not keeps_capitals(name) { return false }
+  is_global(name)
+    or lists(presentation_attributes, name)
+    or Tag.all.any(tag => lists(own_attributes(tag), name) or lists(own_svg_attributes(tag), name))
 }
 
 fn is_global(name: Str) -> Bool {
   if name.strip_prefix("data-") is some(rest) { return is_word(rest) }
   if name.strip_prefix("aria-") is some(rest) { return lists(aria_attributes, rest) }
   is_event_handler(name) or lists(global_attributes, name)
+}
+
+fn is_svg_global(name: Str) -> Bool {
+  if lists(global_attributes, name) { return lists("class id lang role style tabindex", name) }
+  is_global(name)
+}
+
+// In SVG, a browser gives these names their capitals back.
+fn keeps_capitals(name: Str) -> Bool {
+  name is "clipPathUnits" | "gradientTransform" | "gradientUnits" | "lengthAdjust"
+    | "maskContentUnits" | "maskUnits" | "pathLength" | "preserveAspectRatio" | "refX" | "refY"
+    | "spreadMethod" | "textLength" | "viewBox"
 }
 
 // Capitals are left out because a browser would lower them, and two names could become one.
@@ -156,3 +184,36 @@ const textarea_attributes = """
   autocomplete cols dirname disabled form maxlength minlength name placeholder readonly required
   rows wrap
   """
+
+// SVG's attributes for painting and text. Most are inherited, so any element may have them.
+const presentation_attributes = """
+  alignment-baseline baseline-shift clip-rule color color-interpolation color-rendering direction
+  display dominant-baseline fill-opacity fill-rule font-family font-size font-size-adjust
+  font-stretch font-style font-variant font-weight letter-spacing mask-type opacity overflow
+  paint-order pointer-events shape-rendering stop-color stop-opacity stroke-dasharray
+  stroke-dashoffset stroke-linecap stroke-linejoin stroke-miterlimit stroke-opacity stroke-width
+  text-anchor text-decoration text-overflow text-rendering transform-origin unicode-bidi
+  vector-effect visibility white-space word-spacing writing-mode
+  """
+
+table own_svg_attributes(tag: Tag) -> Str {
+  :a                    => "href target download ping rel hreflang type referrerpolicy transform"
+  :circle               => "cx cy r pathLength transform"
+  :clipPath             => "clipPathUnits transform"
+  :defs or :g           => "transform"
+  :ellipse              => "cx cy rx ry pathLength transform"
+  :line                 => "x1 y1 x2 y2 pathLength transform"
+  :linearGradient       => "x1 y1 x2 y2 gradientUnits gradientTransform spreadMethod"
+  :mask                 => "x y width height maskUnits maskContentUnits"
+  :path                 => "d pathLength transform"
+  :polygon or :polyline => "points pathLength transform"
+  :radialGradient       => "cx cy r fx fy fr gradientUnits gradientTransform spreadMethod"
+  :rect                 => "x y width height rx ry pathLength transform"
+  :stop                 => "offset"
+  :svg                  => "viewBox width height x y preserveAspectRatio transform xmlns"
+  :symbol               => "viewBox width height x y preserveAspectRatio refX refY transform"
+  :text                 => "x y dx dy rotate textLength lengthAdjust transform"
+  :tspan                => "x y dx dy rotate textLength lengthAdjust"
+  :use                  => "x y width height transform"
+  else                  => ""
+}

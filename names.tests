@@ -6,6 +6,12 @@ test "a misspelled name, or one that could end a tag, isn't known" {
   )
 }
 
+test "a name is only known with the capitals that SVG gives it" {
+  expect not is_known(
+    each("viewbox", "ViewBox", "D", "onClick", "data-A", "data-viewBox", "xlink:href")
+  )
+}
+
 // From the index of attributes in the HTML standard, with `property` from RDFa and `capture` from
 // HTML Media Capture. It goes by attribute, where `own_attributes` goes by element.
 const elements_by_attribute = """
@@ -71,15 +77,48 @@ const elements_by_attribute = """
   value: button data input li meter option progress
   """
 
-test "each element has just the attributes that the standard gives it" {
-  tag = each(Tag.all)
+// The same for SVG, without the attributes that all its elements have.
+const svg_elements_by_attribute = """
+  clipPathUnits: clipPath
+  cx cy: circle ellipse radialGradient
+  d: path
+  download hreflang ping referrerpolicy rel target type: a
+  dx dy lengthAdjust rotate textLength: text tspan
+  fr fx fy: radialGradient
+  gradientTransform gradientUnits spreadMethod: linearGradient radialGradient
+  height width: mask rect svg symbol use
+  href: a
+  maskContentUnits maskUnits: mask
+  offset: stop
+  pathLength: circle ellipse line path polygon polyline rect
+  points: polygon polyline
+  preserveAspectRatio viewBox: svg symbol
+  r: circle radialGradient
+  refX refY: symbol
+  rx ry: ellipse rect
+  transform: a circle clipPath defs ellipse g line path polygon polyline rect svg symbol text use
+  x y: mask rect svg symbol text tspan use
+  x1 x2 y1 y2: line linearGradient
+  xmlns: svg
+  """
+
+fn attributes_in(index: Str, tag: Tag) -> List<Str> {
   var expected = List<Str>()
-  for line in elements_by_attribute.lines() {
+  for line in index.lines() {
     (names, elements) = line.cut(':')
     if (elements else "").words().has(tag.name) { expected.append(names.words().list()) }
   }
 
-  expect own_attributes(tag).words().list().sorted() == expected.sorted()
+  expected.sorted()
+}
+
+test "each element has just the attributes that the standard gives it" {
+  tag = each(Tag.all)
+  expect own_attributes(tag).words().list().sorted() == attributes_in(elements_by_attribute, tag)
+
+  in_svg = attributes_in(svg_elements_by_attribute, tag)
+  expect own_svg_attributes(tag).words().list().sorted() == in_svg
+  expect in_svg.all(name => is_known(name))
 }
 
 test "every element has the global attributes of HTML, and the states and properties of ARIA" {
@@ -109,7 +148,9 @@ test "every element has the global attributes of HTML, and the states and proper
 test "no other attribute is taken for a list, a reference, an address or code" {
   var names = global_attributes.words().map(name => "{name}")
   names.append(aria_attributes.words().map(name => "aria-{name}"))
+  names.append(presentation_attributes.words().map(name => "{name}"))
   for tag in Tag.all {
+    names.append(own_svg_attributes(tag).words().map(name => "{name}"))
     names.append(own_attributes(tag).words().map(name => "{name}"))
   }
 

@@ -45,8 +45,9 @@ refused() {
 accepted '_ = [w.attribute("data-a", visitor), w.flag("hidden"), w.trusted("onclick", "go()")]'
 accepted '_ = [w.script(`a < b; "<\/script></p>"`), w.style_sheet(`p > b { color: red }`)]'
 
-# A name has to be one of HTML's.
-for name in '' hreff HREF aria-lable data- 'data-a b' 'data-a>' 'data-a=b' 'data-a\"' 'on a'; do
+# A name has to be one of HTML's or SVG's.
+for name in '' hreff HREF viewbox stroke-widht onClick \
+  aria-lable data- 'data-a b' 'data-a>' 'data-a=b' 'data-a\"' 'on a'; do
   refused 'HTML has no attribute' "_ = w.attribute(\"$name\", visitor)"
 done
 refused 'HTML has no attribute' '_ = w.flag("a><b")'

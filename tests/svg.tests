@@ -1,7 +1,7 @@
 // SVG's elements and attributes. nesting.tests, beside the package, tries every short chain of
 // tags.
 
-import wellnested { Node, Tag, attribute, element, render_part, text }
+import wellnested { Tag, attribute, class, element, flag, group, id, render_part, text, trusted }
 import ./helpers { el, is_accepted, nest, outcome, page, page_outcome }
 
 test "an svg holds only SVG, and SVG stands only in an svg" {
@@ -56,4 +56,45 @@ test "indenting treats an svg as running text, and a visitor's text stays text i
 
   icons = el(:div, [nest([:svg, :g, :path]), el(:svg)])
   expect render_part(icons, :indented) == render_part(icons)
+}
+
+test "an attribute keeps its capitals, and its value is escaped" {
+  drawing = element(:svg, [attribute("viewBox", `0"><b>`), class("a")]).with_class("b a")
+  expect outcome(drawing) == `<svg viewBox="0&quot;&gt;&lt;b&gt;" class="a b"></svg>`
+}
+
+test "every SVG element takes some of HTML's global attributes, and none takes the rest" {
+  tag = each<Tag>(:svg, :a, :title, :desc, :rect, :linearGradient)
+  common = [
+    id("x"),
+    class("x"),
+    attribute("style", "x"),
+    attribute("lang", "en"),
+    attribute("role", "img"),
+    attribute("tabindex", "0"),
+    attribute("aria-label", "x"),
+    attribute("data-x", "x"),
+    trusted("onclick", "go()"),
+  ]
+  expect is_accepted(el(:svg, [element(tag, common)]))
+  expect outcome(el(:svg, [element(tag, [attribute("onload", "go()")])]))
+    .contains("takes only code")
+  for other in [flag("hidden"), flag("popover"), attribute("title", "x")] {
+    expect outcome(el(:svg, [element(tag, [other])])).contains("can't have the attribute")
+  }
+}
+
+test "a misplaced attribute is refused" {
+  expect outcome(element(:div, [attribute("viewBox", "0 0 1 1")]))
+    == "div: this can't have the attribute viewBox"
+  expect outcome(el(:svg, [element(:circle, [attribute("d", "M0 0")])]))
+    == "svg > circle: this can't have the attribute d"
+  expect not is_accepted(el(:svg, [element(each<Tag>(:title, :desc), [attribute("opacity", "1")])]))
+}
+
+test "a link has SVG's attributes inside an svg, and HTML's outside it" {
+  drawn = element(:a, [attribute("opacity", "0.5"), attribute("transform", "scale(2)")])
+  expect is_accepted(el(:svg, [el(:svg), drawn]))
+  expect outcome(group([el(:svg), drawn])) == "a: this can't have the attribute opacity"
+  expect is_accepted(group([el(:svg), element(:a, [flag("hidden")])]))
 }
