@@ -64,9 +64,10 @@ fn refusal(tag: Tag, is_svg: Bool, attribute: Attribute, earlier: [Attribute]) -
 
 // A `base` decides which site a script with a relative address comes from.
 table is_safe_address(tag: Tag, address: Str) -> Bool {
-  :script or :base | _ => stays_on_site(address)
-  :img             | _ => has_safe_scheme(address) or is_inline_image(address)
-  _                | _ => has_safe_scheme(address)
+  :script or :base or :use           | _ => stays_on_site(address)
+  :linearGradient or :radialGradient | _ => stays_on_site(address)
+  :img                               | _ => has_safe_scheme(address) or is_inline_image(address)
+  _                                  | _ => has_safe_scheme(address)
 }
 
 // Whether an element may be given this attribute several times, to have the words merged.

@@ -203,17 +203,17 @@ table own_svg_attributes(tag: Tag) -> Str {
   :defs or :g           => "transform"
   :ellipse              => "cx cy rx ry pathLength transform"
   :line                 => "x1 y1 x2 y2 pathLength transform"
-  :linearGradient       => "x1 y1 x2 y2 gradientUnits gradientTransform spreadMethod"
+  :linearGradient       => "href x1 y1 x2 y2 gradientUnits gradientTransform spreadMethod"
   :mask                 => "x y width height maskUnits maskContentUnits"
   :path                 => "d pathLength transform"
   :polygon or :polyline => "points pathLength transform"
-  :radialGradient       => "cx cy r fx fy fr gradientUnits gradientTransform spreadMethod"
+  :radialGradient       => "href cx cy r fx fy fr gradientUnits gradientTransform spreadMethod"
   :rect                 => "x y width height rx ry pathLength transform"
   :stop                 => "offset"
   :svg                  => "viewBox width height x y preserveAspectRatio transform xmlns"
   :symbol               => "viewBox width height x y preserveAspectRatio refX refY transform"
   :text                 => "x y dx dy rotate textLength lengthAdjust transform"
   :tspan                => "x y dx dy rotate textLength lengthAdjust"
-  :use                  => "x y width height transform"
+  :use                  => "href x y width height transform"
   else                  => ""
 }

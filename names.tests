@@ -87,7 +87,7 @@ const svg_elements_by_attribute = """
   fr fx fy: radialGradient
   gradientTransform gradientUnits spreadMethod: linearGradient radialGradient
   height width: mask rect svg symbol use
-  href: a
+  href: a linearGradient radialGradient use
   maskContentUnits maskUnits: mask
   offset: stop
   pathLength: circle ellipse line path polygon polyline rect

@@ -58,6 +58,7 @@ internal spec fn names_in(tag: Tag, attribute: Attribute) -> List<List<u8>>? {
 }
 
 // An address that names no id can still mean the top of the page, a route or a piece of its text.
+// None of those can be drawn.
 internal spec fn needs_no_target(
   outline: Outline,
   at: Size,
@@ -71,6 +72,7 @@ internal spec fn needs_no_target(
   [name] = names else return false
   scope = if attribute.is_on_page { page_scope } else { outline.items[at].scope }
   attribute.name.role is :address
+    and outline.tag(at) is not some(:use | :linearGradient | :radialGradient)
     and not is_given(outline, scope, id_meant(outline, scope, attribute, name))
     and (name is [] | ['/' | '!', ..] | [':', '~', ':', ..] or name.equals_no_case_ascii("top"))
 }
@@ -311,7 +313,8 @@ fn link_target(outline: Outline, ids: Ids, at: Size, attribute: Attribute, spell
       return target(outline, ids, at, attribute, decoded)
     }
 
-    if stands_alone(spelled) { return none }
+    is_drawn = outline.tag(at) is some(tag) and tag.draws_from_href()
+    if stands_alone(spelled) and not is_drawn { return none }
   }
 
   target(outline, ids, at, attribute, spelled)
@@ -347,7 +350,12 @@ fn target(outline: Outline, ids: Ids, at: Size, attribute: Attribute, name: Str)
 
   found = ids.find(scope, name) else fail outline.problem(at, :unknown_id(name))
   :element(element) = outline.items[found].content else panic("only elements have ids")
-  is_suitable = if is_label_for { is_field(element) } else { suits(attribute.name.text, element) }
+  is_suitable = if is_label_for {
+    is_field(element)
+  } else {
+    suits(attribute.name.text, outline.tag(at), element)
+  }
+
   if not is_suitable {
     fail outline.problem(at, :wrong_target(attribute.name.text, name))
   }
@@ -366,14 +374,19 @@ fn target(outline: Outline, ids: Ids, at: Size, attribute: Attribute, name: Str)
 }
 
 // A browser ignores these references if they lead to any other kind of element.
-table suits(attribute: Str, target: Element) -> Bool {
-  "form"          | _ => target.tag is :form
-  "list"          | _ => target.tag is :datalist
-  "headers"       | _ => target.tag is :th | :td
-  "usemap"        | _ => target.tag is :map
-  "popovertarget" | _ => target.has("popover")
-  _               | _ => true
+table suits(attribute: Str, referrer: Tag?, target: Element) -> Bool {
+  "form"          | _                     | _ => target.tag is :form
+  "list"          | _                     | _ => target.tag is :datalist
+  "headers"       | _                     | _ => target.tag is :th | :td
+  "usemap"        | _                     | _ => target.tag is :map
+  "popovertarget" | _                     | _ => target.has("popover")
+  "href"          | some(:use)            | _ => is_reusable(target.tag)
+  "href"          | some(:linearGradient) | _ => target.tag.is_gradient()
+  "href"          | some(:radialGradient) | _ => target.tag.is_gradient()
+  _               | _                     | _ => true
 }
+
+fn is_reusable(tag: Tag) -> Bool { tag.is_shape() or tag is :text | :g | :symbol | :svg | :use }
 
 fn is_field(element: Element) -> Bool {
   element.tag is :button | :input | :meter | :output | :progress | :select | :textarea

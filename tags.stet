@@ -160,6 +160,9 @@ internal fn Tag.is_shape(self) -> Bool {
 
 internal fn Tag.is_gradient(self) -> Bool { self is :linearGradient | :radialGradient }
 
+// Whether an element's `href` says what it's made from, where a link's says where to go.
+internal fn Tag.draws_from_href(self) -> Bool { self is :use or @is_gradient() }
+
 fn Tag.is_svg_container(self) -> Bool { self is :svg | :g | :defs | :symbol | :mask }
 
 // This leaves out `a` and `title`, which are SVG or HTML according to where they stand.
