@@ -5,6 +5,7 @@ import ./escape { escaped, escaping_is_one_to_one }
 import ./names { AttributeName }
 import ./nodes { Attribute }
 import ./outline { Outline }
+import ./paints { has_stray_url }
 import ./problems { Problem, Reason }
 import ./tags { Tag }
 
@@ -53,6 +54,7 @@ fn refusal(tag: Tag, is_svg: Bool, attribute: Attribute, earlier: [Attribute]) -
     return :repeated_attribute(name.text)
   }
 
+  if name.role is :paint and has_stray_url(attribute.value) { return :stray_url(name.text) }
   if attribute.is_trusted { return none }
   if name.role is :code { return :needs_code(name.text) }
   if name.role is :address and not is_safe_address(tag, attribute.value) {

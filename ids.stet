@@ -106,7 +106,8 @@ internal fn Ids.of(self, at: Size) -> Str {
 internal fn Ids.found_instead(self, target: Size, role: Role) -> Size? {
   match role {
     // An address is tried as it's written, before it's decoded.
-    :address => if @by_id.get(@of(target).percent_encode()) is some(found) and found != target {
+    :address | :paint => if @by_id.get(@of(target).percent_encode()) is some(found)
+        and found != target {
       return found
     }
 

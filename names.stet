@@ -19,7 +19,16 @@ internal spec fn is_plain_name(name: [u8]) -> Bool {
 }
 
 // What a browser does with an attribute's value.
-internal type Role = plain | classes | id | reference | references | map_reference | address | code
+internal type Role =
+  | plain
+  | classes
+  | id
+  | reference
+  | references
+  | map_reference
+  | address
+  | paint
+  | code
 
 pub AttributeName is FromLiteral<()> {
   fn plan(pieces: [Str], _known: [()?]) -> AttributeName fails Refused {
@@ -50,16 +59,17 @@ internal fn AttributeName.suits(self, tag: Tag, is_svg: Bool) -> Bool {
 }
 
 table role_of(name: Str) -> Role {
-  "class"     => :classes
-  "id"        => :id
+  "class"                                     => :classes
+  "id"                                        => :id
   "form" or "list" or "popovertarget" or "commandfor" or "aria-activedescendant" => :reference
   "for" or "headers" or "itemref" or "aria-controls" or "aria-describedby" => :references
   "aria-details" or "aria-errormessage" or "aria-flowto" or "aria-labelledby" => :references
-  "aria-owns" => :references
-  "usemap"    => :map_reference
+  "aria-owns"                                 => :references
+  "usemap"                                    => :map_reference
   "href" or "src" or "action" or "formaction" or "cite" or "poster" or "data" => :address
-  "srcdoc"    => :code
-  else        => if is_event_handler(name) { :code } else { :plain }
+  "fill" or "stroke" or "clip-path" or "mask" => :paint
+  "srcdoc"                                    => :code
+  else                                        => if is_event_handler(name) { :code } else { :plain }
 }
 
 fn is_event_handler(name: Str) -> Bool { name.strip_prefix("on") is some(event) and is_word(event) }
@@ -187,13 +197,13 @@ const textarea_attributes = """
 
 // SVG's attributes for painting and text. Most are inherited, so any element may have them.
 const presentation_attributes = """
-  alignment-baseline baseline-shift clip-rule color color-interpolation color-rendering direction
-  display dominant-baseline fill-opacity fill-rule font-family font-size font-size-adjust
-  font-stretch font-style font-variant font-weight letter-spacing mask-type opacity overflow
-  paint-order pointer-events shape-rendering stop-color stop-opacity stroke-dasharray
-  stroke-dashoffset stroke-linecap stroke-linejoin stroke-miterlimit stroke-opacity stroke-width
-  text-anchor text-decoration text-overflow text-rendering transform-origin unicode-bidi
-  vector-effect visibility white-space word-spacing writing-mode
+  alignment-baseline baseline-shift clip-path clip-rule color color-interpolation color-rendering
+  direction display dominant-baseline fill fill-opacity fill-rule font-family font-size
+  font-size-adjust font-stretch font-style font-variant font-weight letter-spacing mask mask-type
+  opacity overflow paint-order pointer-events shape-rendering stop-color stop-opacity stroke
+  stroke-dasharray stroke-dashoffset stroke-linecap stroke-linejoin stroke-miterlimit stroke-opacity
+  stroke-width text-anchor text-decoration text-overflow text-rendering transform-origin
+  unicode-bidi vector-effect visibility white-space word-spacing writing-mode
   """
 
 table own_svg_attributes(tag: Tag) -> Str {

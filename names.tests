@@ -154,10 +154,10 @@ test "no other attribute is taken for a list, a reference, an address or code" {
     names.append(own_attributes(tag).words().map(name => "{name}"))
   }
 
-  // tests/references.tests and tests/scripts.tests try each of these.
+  // tests/references.tests, tests/scripts.tests and tests/drawings.tests try each of these.
   expect Set.of(names.filter(name => role_of(name) is not :plain)) == Set.of(
     """
-      class id usemap srcdoc action cite data formaction href poster src
+      class id usemap srcdoc action cite data formaction href poster src clip-path fill mask stroke
       commandfor for form headers itemref list popovertarget aria-activedescendant aria-controls
       aria-describedby aria-details aria-errormessage aria-flowto aria-labelledby aria-owns
       """.words()

@@ -22,6 +22,7 @@ pub type Reason =
   | repeated_attribute(name: Text)
   | needs_code(name: Text)
   | unsafe_address(name: Text)
+  | stray_url(name: Text)
   | invalid_id(Text)
   | repeated_id(Text)
   | unknown_id(Text)
@@ -69,6 +70,8 @@ fn explain(reason: Reason) -> Text {
     :repeated_attribute(name) => "the attribute {name} is given twice"
     :needs_code(name) => "the attribute {name} takes only code, given by `trusted`"
     :unsafe_address(name) => "the address in {name} isn't safe"
+    :stray_url(name) =>
+      "the attribute {name} can't have a backslash, or any url but a leading url(#name)"
     :invalid_id(id) => "\"{id}\" isn't a valid id"
     :repeated_id(id) => "the id \"{id}\" is already in use"
     :unknown_id(id) => "no id \"{id}\" is in scope here"

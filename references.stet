@@ -5,6 +5,7 @@ import ./attributes { is_list }
 import ./ids { Ids, has_name, is_given, is_word }
 import ./nodes { Attribute, Element }
 import ./outline { Outline, page_scope }
+import ./paints { reference_in }
 import ./problems { Problem }
 import ./tags { Tag }
 
@@ -54,6 +55,7 @@ internal spec fn names_in(tag: Tag, attribute: Attribute) -> List<List<u8>>? {
     }
     :map_reference => [given.trim_prefix("#").bytes]
     :address => if as_read(given).strip_prefix("#") is some(name) { [name.bytes] } else { none }
+    :paint => if reference_in(given) is some(reference) { [reference.name.bytes] } else { none }
   }
 }
 
@@ -77,9 +79,10 @@ internal spec fn needs_no_target(
     and (name is [] | ['/' | '!', ..] | [':', '~', ':', ..] or name.equals_no_case_ascii("top"))
 }
 
-// A name stands for the id that it spells. If its scope has none, an address's is decoded once.
+// A name stands for the id that it spells. If its scope has none, that of an address or a paint is
+// decoded once.
 spec fn id_meant(outline: Outline, scope: Size, attribute: Attribute, name: [u8]) -> [u8] {
-  if attribute.name.role is not :address or is_given(outline, scope, name) { return name }
+  if attribute.name.role is not :address | :paint or is_given(outline, scope, name) { return name }
   name.percent_decoded(false) else name
 }
 
@@ -88,6 +91,10 @@ internal spec fn as_reference(attribute: Attribute, id: [u8]) -> [u8] {
   match attribute.name.role {
     :map_reference => "#" + id
     :address => "#" + id.url_coded()
+    :paint => {
+      rest: [u8] = if reference_in(attribute.value) is some(given) { given.rest.bytes } else { "" }
+      "url(#" + id.url_coded() + ")" + rest
+    }
     else => id
   }
 }
@@ -290,15 +297,20 @@ fn rewrite(outline: Outline, ids: Ids, at: Size, tag: Tag, attribute: Attribute)
       spelled = try address.strip_prefix("#")
       "#{ids.of(try link_target(outline, ids, at, attribute, spelled)).percent_encode()}"
     }
+    :paint => {
+      reference = try reference_in(attribute.value)
+      found = try link_target(outline, ids, at, attribute, reference.name)
+      "url(#{ids.of(found).percent_encode()}){reference.rest}"
+    }
   }
 }
 
-// Returns the position of the element that an address leads to, given what follows its #, or none
-// if it names no id and needs none.
+// Returns the position of the element that an address or a paint leads to, given what follows
+// its #, or none if it names no id and needs none.
 fn link_target(outline: Outline, ids: Ids, at: Size, attribute: Attribute, spelled: Str) -> Size?
     fails Problem {
   proved require outline.is_tree(), ids.is_sound(outline), ids.is_complete(outline)
-  proved require at < outline.items.size, attribute.name.role is :address
+  proved require at < outline.items.size, attribute.name.role is :address | :paint
 
   claim if succeeds {
     match result {
@@ -313,11 +325,16 @@ fn link_target(outline: Outline, ids: Ids, at: Size, attribute: Attribute, spell
       return target(outline, ids, at, attribute, decoded)
     }
 
-    is_drawn = outline.tag(at) is some(tag) and tag.draws_from_href()
-    if stands_alone(spelled) and not is_drawn { return none }
+    if stands_alone(spelled) and not is_drawn(outline, at, attribute) { return none }
   }
 
   target(outline, ids, at, attribute, spelled)
+}
+
+// Whether the element at `at` is drawn with whatever this attribute names.
+fn is_drawn(outline: Outline, at: Size, attribute: Attribute) -> Bool {
+  attribute.name.role is :paint
+    or (attribute.name.role is :address and outline.tag(at) is some(tag) and tag.draws_from_href())
 }
 
 // HTML takes "#" and "#top" for the top of the page. Scripts read "#/" and "#!" as routes, and
@@ -375,15 +392,18 @@ fn target(outline: Outline, ids: Ids, at: Size, attribute: Attribute, name: Str)
 
 // A browser ignores these references if they lead to any other kind of element.
 table suits(attribute: Str, referrer: Tag?, target: Element) -> Bool {
-  "form"          | _                     | _ => target.tag is :form
-  "list"          | _                     | _ => target.tag is :datalist
-  "headers"       | _                     | _ => target.tag is :th | :td
-  "usemap"        | _                     | _ => target.tag is :map
-  "popovertarget" | _                     | _ => target.has("popover")
-  "href"          | some(:use)            | _ => is_reusable(target.tag)
-  "href"          | some(:linearGradient) | _ => target.tag.is_gradient()
-  "href"          | some(:radialGradient) | _ => target.tag.is_gradient()
-  _               | _                     | _ => true
+  "form"             | _                     | _ => target.tag is :form
+  "list"             | _                     | _ => target.tag is :datalist
+  "headers"          | _                     | _ => target.tag is :th | :td
+  "usemap"           | _                     | _ => target.tag is :map
+  "popovertarget"    | _                     | _ => target.has("popover")
+  "fill" or "stroke" | _                     | _ => target.tag.is_gradient()
+  "clip-path"        | _                     | _ => target.tag is :clipPath
+  "mask"             | _                     | _ => target.tag is :mask
+  "href"             | some(:use)            | _ => is_reusable(target.tag)
+  "href"             | some(:linearGradient) | _ => target.tag.is_gradient()
+  "href"             | some(:radialGradient) | _ => target.tag.is_gradient()
+  _                  | _                     | _ => true
 }
 
 fn is_reusable(tag: Tag) -> Bool { tag.is_shape() or tag is :text | :g | :symbol | :svg | :use }

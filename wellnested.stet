@@ -68,8 +68,9 @@ pub fn fragment(take name: Text, take children: List<Node>) -> Node {
 pub fn slot(take children: List<Node>) -> Node { Node { shape: :slot(children) } }
 
 // An attribute whose value may come from anywhere. It's escaped when it's written. One that refers
-// to ids, such as `for`, `aria-describedby` or an address that begins with #, means the ids of its
-// own fragment, and is rewritten along with them.
+// to ids, such as `for`, `aria-describedby`, a `fill` of `url(#name)` or an address that begins
+// with
+// #, means the ids of its own fragment, and is rewritten along with them.
 pub fn attribute(take name: AttributeName, take value: Text) -> Attribute {
   Attribute { name, value }
 }

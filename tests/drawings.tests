@@ -1,6 +1,8 @@
 // The references that a drawing is made from.
 
-import wellnested { Node, Tag, attribute, element, fragment, group, id, trusted }
+import wellnested {
+  Attribute, AttributeName, Node, Tag, attribute, element, fragment, group, id, trusted,
+}
 import ./helpers { el, is_accepted, nest, outcome, page, page_outcome }
 
 const reusers: List<Tag> = [:use, :linearGradient, :radialGradient]
@@ -73,4 +75,97 @@ test "an href has to lead to the right kind of element" {
     == "circle ellipse g line path polygon polyline rect svg symbol text use"
   expect kinds_for(pointing(:linearGradient, "#x")) == "linearGradient radialGradient"
   expect kinds_for(pointing(:radialGradient, "#x")) == "linearGradient radialGradient"
+}
+
+const paints: List<AttributeName> = ["fill", "stroke", "clip-path", "mask"]
+
+fn painted(take paint: Attribute) -> Node { el(:svg, [element(:rect, [paint])]) }
+
+test "each copy of a logo keeps its own gradient" {
+  circle = element(:circle, [attribute("r", "4"), attribute("fill", "URL( '#g' ) red")])
+  gradient = element(:linearGradient, [id("g")], [element(:stop, [attribute("offset", "0")])])
+  logo = fragment("logo", [el(:svg, [circle, gradient])])
+  first = `<svg><circle r="4" fill="url(#logo-1-g) red"></circle><linearGradient id="logo-1-g"><stop offset="0"></stop></linearGradient></svg>`
+  expect outcome(group([logo, logo])) == first + first.replace("logo-1-g", "logo-2-g")
+}
+
+fn clipped(take paint: Attribute) -> Node {
+  el(:svg, [element(:clipPath, [id("a)b")]), element(:rect, [paint])])
+}
+
+test "an id is encoded in a url, which a base doesn't affect" {
+  drawing = clipped(attribute("clip-path", each("url('#a)b')", "url(#a%29b)")))
+  source = `<svg><clipPath id="a)b"></clipPath><rect clip-path="url(#a%29b)"></rect></svg>`
+  expect outcome(drawing) == source
+  expect page_outcome(page([element(:base, [attribute("href", "/")])], [drawing])).contains(source)
+}
+
+test "a url has to name one definition of the right kind" {
+  expect outcome(clipped(attribute("fill", "url('#a)b')"))).starts_with("svg > rect: ")
+  for value in ["url(#none)", "url(/p.svg#c)", `u\72l(#a%29b)`, "url(#a%29b) url(#a%29b)"] {
+    expect outcome(clipped(attribute("clip-path", value))).starts_with("svg > rect: ")
+  }
+
+  gradients = "linearGradient radialGradient"
+  expect paints.map(name => kinds_for(painted(attribute(name, "url(#x)"))))
+    == [gradients, gradients, "clipPath", "mask"]
+}
+
+test "a url may have any letter case, quotes and spaces, and what follows it is kept" {
+  quote = each("", "'", "\"")
+  outer = each("", " \t\r\n\u{c}")
+  inner = each("", " ")
+  rest = each("", " rgb(0 0 0) ")
+  value = "{each("url", "uRL")}({outer}{quote}{inner}#g{inner}{quote}{outer}){rest}"
+  expect outcome(group([painted(attribute("stroke", value)), defining(:radialGradient, "g")]))
+    .starts_with("<svg><rect stroke=\"url(#g){rest}\">")
+}
+
+test "any other url is refused, and so is a backslash" {
+  value = each(
+    "url(g)",
+    "url()",
+    "url(",
+    "url(#g",
+    "url('#g)",
+    `url('#g")`,
+    "url('#g' x)",
+    " url(#g)",
+    "red URL(#g)",
+    "url(#g),Url(//example.com)",
+    "var(--a, url(#g))",
+    `url(#\67)`,
+    `r\65 d`,
+  )
+  expect outcome(painted(attribute(each(paints), value))).ends_with("a leading url(#name)")
+}
+
+expect outcome(painted(trusted("fill", "url(/p.svg#g)")))
+  == "svg > rect: the attribute fill can't have a backslash, or any url but a leading url(#name)"
+
+test "a paint with no url is written as it's given" {
+  value = each("", "none", "#g", " currentColor ", "var(--url)", "é(")
+  expect outcome(painted(attribute("mask", value))) == "<svg><rect mask=\"{value}\"></rect></svg>"
+}
+
+test "a url is looked for in its own copy, or in the page if it's marked" {
+  fill = attribute("fill", "url(#g)")
+  gradient = defining(:linearGradient, "g")
+  expect outcome(group([gradient, fragment("f", [painted(fill)])]))
+    == `f() > svg > rect: no id "g" is in scope here`
+  expect outcome(group([gradient, fragment("f", [gradient, painted(fill.on_page())])]))
+    .contains(`fill="url(#g)"`)
+  expect outcome(fragment("f", [gradient, painted(trusted("fill", "url(#g)"))]))
+    .contains(`fill="url(#f-1-g)"`)
+  for name in ["", "top", "/inbox"] {
+    expect outcome(painted(attribute("fill", "url(#{name})"))).ends_with("is in scope here")
+  }
+}
+
+test "a url is refused if a browser wouldn't find its target" {
+  shape = painted(attribute("mask", "url(#é)"))
+  expect outcome(group([shape, el(:noscript, [defining(:mask, "é")])]))
+    .ends_with("when scripts run")
+  expect outcome(group([shape, defining(:mask, "é"), element(:p, [id("%C3%A9")])]))
+    == `p: a browser would find this in place of the element with the id "é"`
 }

@@ -98,3 +98,15 @@ test "a link has SVG's attributes inside an svg, and HTML's outside it" {
   expect outcome(group([el(:svg), drawn])) == "a: this can't have the attribute opacity"
   expect is_accepted(group([el(:svg), element(:a, [flag("hidden")])]))
 }
+
+test "an icon stands in a button" {
+  tick = element(:path, [
+    attribute("d", "M5 13l4 4L19 7"),
+    attribute("fill", "#c00"),
+    attribute("stroke-width", "2"),
+  ])
+  icon =
+    element(:svg, [attribute("viewBox", "0 0 24 24"), attribute("aria-hidden", "true")], [tick])
+  expect outcome(el(:button, [icon, text("Save")]))
+    == `<button><svg viewBox="0 0 24 24" aria-hidden="true"><path d="M5 13l4 4L19 7" fill="#c00" stroke-width="2"></path></svg>Save</button>`
+}
