@@ -35,6 +35,7 @@ pub type Reason =
   | label_leaves_fragment
   | label_without_field
   | not_the_labels_field
+  | reference_loop
   | too_deep(limit: Int)
 
 // Returns the path as in "html > body > card()[2] > p > table", where a number 1 is left out.
@@ -93,6 +94,7 @@ fn explain(reason: Reason) -> Text {
     :label_leaves_fragment => "a label's field has to be in its own fragment"
     :label_without_field => "this label neither names a field nor holds one"
     :not_the_labels_field => "the label around this is for another field"
+    :reference_loop => "this has a reference that leads back to it"
     :too_deep(limit) => "this is nested more than {limit} levels deep"
   }
 }

@@ -331,6 +331,22 @@ fn link_target(outline: Outline, ids: Ids, at: Size, attribute: Attribute, spell
   target(outline, ids, at, attribute, spelled)
 }
 
+// Returns the position of the element that this attribute has the one at `at` drawn with, if any.
+internal fn drawn_target(outline: Outline, ids: Ids, at: Size, attribute: Attribute) -> Size?
+    fails Problem {
+  proved require outline.is_tree(), ids.is_sound(outline), ids.is_complete(outline)
+  proved require at < outline.items.size
+
+  if not is_drawn(outline, at, attribute) { return none }
+  if attribute.name.role is :paint {
+    reference = try reference_in(attribute.value)
+    return link_target(outline, ids, at, attribute, reference.name)
+  }
+
+  address = as_read(attribute.value)
+  link_target(outline, ids, at, attribute, try address.strip_prefix("#"))
+}
+
 // Whether the element at `at` is drawn with whatever this attribute names.
 fn is_drawn(outline: Outline, at: Size, attribute: Attribute) -> Bool {
   attribute.name.role is :paint

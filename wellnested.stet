@@ -8,6 +8,7 @@ import ./attributes { check_attributes }
 import ./code
 import ./ids { Ids }
 import ./indenting
+import ./loops { check_loops }
 import ./names
 import ./nesting { check_nesting }
 import ./nodes { Element }
@@ -124,6 +125,7 @@ fn render(root: Node, whole: Whole, layout: Layout) -> Text fails Problem {
   check_attributes(outline)
   assigned = Ids.assign(outline)
   rewrites = references.resolve(outline, assigned)
+  check_loops(outline, assigned)
   breaks = indenting.find_breaks(outline, layout)
   plan = Plan { outline, rewrites, breaks }
   proof rules_follow(plan, assigned)
