@@ -19,6 +19,8 @@ pub type Extra =
   | labels(Name)
   | described_by(Name)
   | links_to(Name)
+  | filled_with(Name)
+  | view_box(Text)
   | classes(Text)
   | title(Text)
   | style(Text)
@@ -49,6 +51,8 @@ fn attribute_of(extra: Extra) -> Attribute {
     :labels(name) => scoped(attribute("for", name.text), name)
     :described_by(name) => scoped(attribute("aria-describedby", name.text), name)
     :links_to(name) => scoped(attribute("href", "#{name.text}"), name)
+    :filled_with(name) => scoped(attribute("fill", "URL('#{name.text}') red"), name)
+    :view_box(value) => attribute("viewBox", value)
     :classes(names) => class(names)
     :title(value) => attribute("title", value)
     :style(value) => attribute("style", value)
@@ -113,9 +117,27 @@ fn any_extra(edit rng: random.Rng) -> Extra {
   }
 }
 
+fn any_drawing(edit rng: random.Rng) -> Draft {
+  gradient = any_name(edit rng)
+  shape = Name { text: "shape{rng.below(9)}", is_on_page: rng.below(5) == 0 }
+  words = Draft { kind: :text(one_of(texts, edit rng)) }
+  Draft {
+    kind: :element(:svg, [:view_box(one_of(texts, edit rng))]),
+    children: [
+      Draft {
+        kind: :element(one_of<Tag>([:title, :desc, :text], edit rng), []),
+        children: [words],
+      },
+      seedling(:use, [:links_to(shape)]),
+      seedling(:g, [:id(shape), :filled_with(gradient)]),
+      seedling(:linearGradient, [:id(gradient)]),
+    ],
+  }
+}
+
 fn any_draft(edit rng: random.Rng) -> Draft {
   name = any_name(edit rng)
-  match rng.below(12) {
+  match rng.below(13) {
     0 => {
       // Indenting leaves alone all that's beside text, so most text brings its own element.
       words = Draft { kind: :text(one_of(texts, edit rng)) }
@@ -132,6 +154,7 @@ fn any_draft(edit rng: random.Rng) -> Draft {
     2 => seedling(:label, [:labels(name)])
     3 => seedling(:a, [:links_to(name)])
     4..=7 => seedling(one_of(common_tags, edit rng))
+    8 => any_drawing(edit rng)
     else => seedling(one_of(Tag.all, edit rng))
   }
 }
@@ -167,7 +190,7 @@ pub fn page_of(drafts: [Draft]) -> Node { page([], drafts.map(draft => node_of(d
 
 pub fn grown_drafts(seed: u64) -> List<Draft> {
   var rng = random.new(seed), drafts: List<Draft> = [seedling(:div)]
-  for _ in 0..150 {
+  for _ in 0..180 {
     var changed = copy drafts
     change(edit changed, edit rng)
     _ = render_page(page_of(changed)) catch _ { continue }
@@ -183,6 +206,10 @@ pub fn grown_page(seed: u64) -> Node { page_of(grown_drafts(seed)) }
 test "the pages have a bit of everything" {
   sources = List.filled_by(20, seed => render_page(grown_page(u64(seed)), :indented))
   for part in [`for="f-`, `href="#f-`, `describedby="f-`, `_"`, "data-unindented", "\n        <"] {
+    expect sources.count(source => source.contains(part)) >= 5
+  }
+
+  for part in [`<a href="#f-`, `<use href="#f-`, `fill="url(#f-`] {
     expect sources.count(source => source.contains(part)) >= 5
   }
 }

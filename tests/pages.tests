@@ -98,6 +98,9 @@ fn attributes_for(at: Size, elements: [Placed], tags: [html.Tag]) -> Map<Text, T
       :labels(name) => attributes["for"] = id_meant(name, copy_number, elements, tags)
       :links_to(name) =>
         attributes["href"] = "#{id_meant(name, copy_number, elements, tags).percent_encode()}"
+      :filled_with(name) => attributes["fill"] =
+        "url(#{id_meant(name, copy_number, elements, tags).percent_encode()}) red"
+      :view_box(value) => attributes["viewbox"] = value
       :described_by(name) => {
         lists.get_or_insert("aria-describedby", [])
           .push_unique(id_meant(name, copy_number, elements, tags))
