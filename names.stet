@@ -12,7 +12,7 @@ pub type AttributeName {
   is_presentation: Bool,
 }
   // A name has nothing that could end it or its tag, and it's never given another name's role.
-  claim is_plain_name(@text.bytes) and @role == role_of(@text)
+  claim (is_plain_name(@text.bytes) or keeps_capitals(@text)) and @role == role_of(@text)
 
 internal spec fn is_plain_name(name: [u8]) -> Bool {
   name.size > 0 and every c in name { c is 'a'..='z' | '0'..='9' | '-' | '_' | '.' | ':' }
@@ -94,6 +94,13 @@ fn is_svg_global(name: Str) -> Bool {
 
 // In SVG, a browser gives these names their capitals back.
 fn keeps_capitals(name: Str) -> Bool {
+  // Each is a word of letters, and lowering it wouldn't give it a role.
+  claim if result {
+    name.size > 0 and every c in name.bytes { c is 'a'..='z' | 'A'..='Z' }
+  }
+
+  claim if result { role_of(name.lower_ascii()) is :plain }
+
   name is "clipPathUnits" | "gradientTransform" | "gradientUnits" | "lengthAdjust"
     | "maskContentUnits" | "maskUnits" | "pathLength" | "preserveAspectRatio" | "refX" | "refY"
     | "spreadMethod" | "textLength" | "viewBox"

@@ -26,7 +26,7 @@ internal spec fn is_read_as_planned(plan: Plan) -> Bool {
 }
 
 // std's lemmas don't cover a doctype, an element such as `script` or `textarea` whose contents are
-// read in another way, or an attribute whose name has _ . or : in it.
+// read in another way, or a name that has a capital or _ . or : in it.
 internal spec fn is_within_model(plan: Plan) -> Bool {
   plan.outline.whole is :part and every item in plan.outline.items {
     if item.content is :element(element) { is_ordinary(element) }
@@ -35,9 +35,10 @@ internal spec fn is_within_model(plan: Plan) -> Bool {
 
 spec fn is_ordinary(element: Element) -> Bool {
   not is_raw_text_tag(element.tag.name.bytes)
+    and element.tag is not :clipPath | :linearGradient | :radialGradient
     and element.code is none
     and every attribute in element.attributes {
-      every c in attribute.name.text.bytes { c is not '_' | '.' | ':' }
+      every c in attribute.name.text.bytes { c is not 'A'..='Z' | '_' | '.' | ':' }
     }
 }
 

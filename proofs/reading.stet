@@ -111,6 +111,8 @@ proof fn escaping_leaves_no_markup(text: [u8]) {
 }
 
 proof fn tag_name_is_plain(tag: Tag) {
+  require tag is not :clipPath | :linearGradient | :radialGradient
+
   spec name = tag.name.bytes
 
   claim name.size > 0 and name[0] is 'a'..='z' and every c in name { c is 'a'..='z' | '0'..='9' }
