@@ -72,7 +72,7 @@ internal spec fn is_at_edge(outline: Outline, at: Size) -> Bool {
 spec fn is_inline(item: Item) -> Bool {
   :element(element) = item.content else return item.content is :text(_)
   element.tag.category is :phrasing
-    or element.tag is :dialog | :meta
+    or element.tag is :dialog | :meta | :svg
     or element.keeps_whitespace
     or element.has("hidden")
     or element.has("popover")

@@ -6,6 +6,8 @@ import ./outline { Outline, agree }
 import ./problems { Problem, Reason }
 import ./tags { Category, Contents, Tag, excludes, names_part }
 
+part proofs/nesting
+
 // The elements that are open at some point of a page, outermost first. The claims don't use the
 // tables. They name the nestings that a browser is best known for rearranging.
 type OpenElements { tags: List<Tag> }
@@ -23,6 +25,14 @@ type OpenElements { tags: List<Tag> }
     }
   }
 
+  claim every i in 0..@tags.size {
+    every j in i + 1..@tags.size {
+      if @tags[i] is :svg { is_svg_name(@tags[j]) }
+    }
+  }
+
+  claim every i in 1..@tags.size { @tags[i - 1] is not :title | :desc }
+
 // The start tags at which a browser closes an open paragraph or cell, or which it ignores there.
 // An `hr` isn't listed, as it may be in a `select`.
 spec fn ends_paragraph(tag: Tag) -> Bool {
@@ -33,12 +43,22 @@ spec fn ends_paragraph(tag: Tag) -> Bool {
     | :tfoot | :tr | :td | :th
 }
 
+// Outside an `svg`, a browser would make an unknown HTML element of any of these.
+spec fn needs_svg(tag: Tag) -> Bool {
+  tag is :g | :defs | :symbol | :mask | :clipPath | :use | :text | :tspan | :desc | :path | :rect
+    | :circle | :ellipse | :line | :polyline | :polygon | :linearGradient | :radialGradient | :stop
+}
+
+// Inside one, any other tag would close it, or be taken for an SVG element.
+spec fn is_svg_name(tag: Tag) -> Bool { needs_svg(tag) or tag is :svg | :a | :title }
+
 // Opens an element, or returns why it can't go here.
 fn OpenElements.open(edit self, element: Element) -> Reason? {
   claim if result is none and (old @tags).last() is some(parent) {
-    not is_childless(parent) and parent is not :textarea | :title
+    not is_childless(parent) and parent is not :textarea | :title | :desc
   }
 
+  claim if result is none and needs_svg(element.tag) { ends_in_svg(old @tags) }
   claim @tags == if result is none { old @tags + [element.tag] } else { old @tags }
 
   if element_refusal(@tags, element) is some(reason) { return reason }
@@ -49,6 +69,7 @@ fn OpenElements.open(edit self, element: Element) -> Reason? {
 fn OpenElements.close_to(edit self, depth: Size) { @tags.truncate(depth) }
 
 // No link, button, form or label is inside another of its kind, and no block is inside a paragraph.
+// Only SVG is inside an `svg`.
 internal spec fn has_no_known_misnesting(outline: Outline) -> Bool {
   every at in 0..outline.items.size {
     every outer in 0..at { may_hold(outline, outer, at) }
@@ -66,8 +87,24 @@ spec fn may_hold(outline: Outline, outer: Size, at: Size) -> Bool {
     :a | :button | :form | :label => element.tag != around.tag
     :p if element.tag is :hr => outline.has_tag(item.parent, :select)
     :p => not ends_paragraph(element.tag)
+    :svg => is_svg_name(element.tag)
     else => true
   }
+}
+
+// Each element that only SVG has is inside an `svg`.
+internal spec fn has_no_stray_svg(outline: Outline) -> Bool {
+  every at in 0..outline.items.size { not is_stray_svg(outline, at) }
+}
+
+spec fn is_stray_svg(outline: Outline, at: Size) -> Bool {
+  require at < outline.items.size
+
+  outline.items[at].content is :element(element)
+    and needs_svg(element.tag)
+    and every outer in 0..at {
+      not outline.has_tag(outer, :svg) or outline.items[outer].end <= at
+    }
 }
 
 // Escaping wouldn't make text safe in a script or a style sheet, so those have no children. Nor has
@@ -82,7 +119,7 @@ spec fn may_be_child(outline: Outline, at: Size) -> Bool {
   item = outline.items[at]
   :element(parent) = outline.items.get(item.parent)?.content else return true
   not is_childless(parent.tag)
-    and (parent.tag is not :textarea | :title or item.content is :text(_))
+    and (parent.tag is not :textarea | :title | :desc or item.content is :text(_))
 }
 
 spec fn is_childless(tag: Tag) -> Bool { tag is :script | :style | :iframe or tag.holds is :void }
@@ -91,12 +128,13 @@ internal fn check_nesting(outline: Outline) fails Problem {
   proved require outline.is_tree()
 
   claim if succeeds {
-    has_no_known_misnesting(outline) and keeps_text_apart(outline)
+    has_no_known_misnesting(outline) and has_no_stray_svg(outline) and keeps_text_apart(outline)
   }
 
   var around = OpenElements { tags: if outline.whole is :page { [] } else { [:html, :body] } }
   for at, item in outline.items {
     invariant around.tags.size >= outline.whole.depth
+    invariant outline.whole is :page or around.tags[1] is :body
 
     // Each element that's still open is in `around`, at its own depth.
     invariant every outer in 1..at {
@@ -110,11 +148,18 @@ internal fn check_nesting(outline: Outline) fails Problem {
       every outer in 0..inner { may_hold(outline, outer, inner) }
     }
 
+    invariant every done in 0..at { has_svg_host(outline, done) }
+
     if item.content is :top { continue }
     prove item.parent == 0 or agree(item.parent, outline.items[item.parent], at, item)
     around.close_to(item.depth)
     prove around.tags.size == item.depth
     prove item.parent == 0 or outline.tag(item.parent) == around.tags.last()
+    spec grandparent = outline.items[item.parent].parent
+    prove grandparent == 0
+      or agree(grandparent, outline.items[grandparent], item.parent, outline.items[item.parent])
+    prove grandparent == 0 or outline.tag(grandparent) == some(around.tags[item.depth - 2])
+    prove if ends_in_svg(around.tags) { has_svg_host(outline, at) }
     refusal = if item.content is :element(element) {
       around.open(element)
     } else {
@@ -123,6 +168,8 @@ internal fn check_nesting(outline: Outline) fails Problem {
 
     if refusal is some(reason) { fail outline.problem(at, reason) }
   }
+
+  proof hosts_lead_to_svg(outline, outline.items.size)
 }
 
 // Even empty text is refused where text can't go, so that the answer doesn't depend on the data.
@@ -135,7 +182,7 @@ fn text_refusal(ancestors: [Tag]) -> Reason? {
 
 fn element_refusal(ancestors: [Tag], element: Element) -> Reason? {
   claim if result is none and ancestors.last() is some(parent) {
-    not is_childless(parent) and parent is not :textarea | :title
+    not is_childless(parent) and parent is not :textarea | :title | :desc
   }
 
   tag = element.tag

@@ -5,7 +5,7 @@ import ./attributes { has_no_outside_code, is_list }
 import ./ids { Ids, is_word }
 import ./indenting { Breaks, Layout, leaves_text_alone }
 import ./listing { listing_of }
-import ./nesting { has_no_known_misnesting, keeps_text_apart }
+import ./nesting { has_no_known_misnesting, has_no_stray_svg, keeps_text_apart }
 import ./nodes { Attribute, Element, Node }
 import ./outline { Whole }
 import ./reading { is_read_as_planned, is_within_model }
@@ -36,6 +36,7 @@ spec fn keeps_rules(plan: Plan, layout: Layout) -> Bool {
     and (is_read_as_planned(plan) or not is_within_model(plan))
     and has_no_outside_code(plan.outline)
     and has_no_known_misnesting(plan.outline)
+    and has_no_stray_svg(plan.outline)
     and has_unique_ids(plan)
     and (every at in 0..plan.outline.items.size {
       has_right_values(plan, at)
