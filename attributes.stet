@@ -5,11 +5,11 @@ import ./escape { escaped, escaping_is_one_to_one }
 import ./names { AttributeName }
 import ./nodes { Attribute }
 import ./outline { Outline }
-import ./paints { has_stray_url }
+import ./paints { has_stray_url, reference_in }
 import ./problems { Problem, Reason }
 import ./tags { Tag }
 
-// No attribute has outside text where a browser would run it.
+// No attribute has outside text where a browser would run it, and no paint has an unchecked url.
 internal spec fn has_no_outside_code(outline: Outline) -> Bool {
   every item in outline.items {
     if item.content is :element(element) {
@@ -21,10 +21,17 @@ internal spec fn has_no_outside_code(outline: Outline) -> Bool {
 // This goes by the name that's written, and not by its role. `is_safe_address` is only tested.
 spec fn is_harmless(tag: Tag, attribute: Attribute) -> Bool {
   name = attribute.name.text
+  if name is "fill" | "stroke" | "clip-path" | "mask" { return has_no_other_url(attribute.value) }
   if attribute.is_trusted { return true }
   if name == "srcdoc" or (name.size > 2 and name.starts_with("on")) { return false }
   name is not "href" | "src" | "action" | "formaction" | "cite" | "poster" | "data"
     or is_safe_address(tag, attribute.value)
+}
+
+// All but a paint's reference is written as it was given, so that part mustn't spell `url(`.
+spec fn has_no_other_url(paint: Str) -> Bool {
+  kept = if reference_in(paint) is some(reference) { reference.rest } else { paint }
+  not paint.has('\\') and not kept.lower_ascii().contains("url(")
 }
 
 internal fn check_attributes(outline: Outline) fails Problem {

@@ -131,6 +131,7 @@ internal spec fn can_mean(
   require at < outline.items.size
 
   if not is_there_with(outline, found, at) { return false }
+  if not can_draw_with(outline, at, attribute.name.text, found) { return false }
   if attribute.name.text == "headers" and not share_tables(outline, found, at) { return false }
 
   own = outline.items[at].scope
@@ -140,6 +141,24 @@ internal spec fn can_mean(
 
   scope = if attribute.is_on_page { page_scope } else { own }
   has_name(outline, found, scope, id_meant(outline, scope, attribute, name))
+}
+
+// Whether `found` is the kind of element that this attribute needs, if it's one of a drawing's.
+spec fn can_draw_with(outline: Outline, at: Size, attribute: Str, found: Size) -> Bool {
+  if attribute == "clip-path" { return outline.has_tag(found, :clipPath) }
+  if attribute == "mask" { return outline.has_tag(found, :mask) }
+  if attribute is "fill" | "stroke" or (attribute == "href" and has_gradient_at(outline, at)) {
+    return has_gradient_at(outline, found)
+  }
+
+  if attribute != "href" or not outline.has_tag(at, :use) { return true }
+  :element(used) = outline.items.get(found)?.content else return false
+  used.tag is :path | :rect | :circle | :ellipse | :line | :polyline | :polygon | :text | :g
+    | :symbol | :svg | :use
+}
+
+spec fn has_gradient_at(outline: Outline, at: Size) -> Bool {
+  outline.has_tag(at, :linearGradient) or outline.has_tag(at, :radialGradient)
 }
 
 // Whether a browser has the element `found` whenever it has the one at `at`. When scripts run, it
