@@ -17,6 +17,7 @@ internal type Ids {
 }
   claim every at, id in @by_element { @by_id.get(id) == at }
   claim every _, at in @by_name { @by_element.has(at) }
+  claim every key, _ in @by_name { key.0 != page_scope or @by_id.has(key.1) }
   claim every _, id in @by_element { is_word(id.bytes) }
 
 // An id isn't empty, and has no whitespace or NUL.
@@ -36,7 +37,8 @@ internal spec fn Ids.is_sound(self, outline: Outline) -> Bool {
   every key, at in @by_name { has_name(outline, at, key.0, key.1.bytes) }
 }
 
-// No name that was given is left out, so one that isn't found isn't there.
+// No name that was given is left out, so one that isn't found isn't there, and one that's found
+// is no other element's.
 internal spec fn Ids.is_complete(self, outline: Outline) -> Bool {
   every at in 0..outline.items.size {
     @lists(outline, at, :fixed) and @lists(outline, at, :prefixed)
@@ -49,8 +51,8 @@ spec fn Ids.lists(self, outline: Outline, at: Size, kind: Kind) -> Bool {
   :element(element) = item.content else return true
   given = element.attributes.first_where(attribute => attribute.name.text == "id") else return true
   if (given.is_on_page or item.scope == page_scope) != (kind is :fixed) { return true }
-  @by_name.has((item.scope, given.value))
-    and (kind is :prefixed or @by_name.has((page_scope, given.value)))
+  @by_name.get((item.scope, given.value)) == at
+    and (kind is :prefixed or @by_name.get((page_scope, given.value)) == at)
 }
 
 // Whether any element was given this id in this scope.
@@ -76,8 +78,18 @@ internal fn Ids.assign(outline: Outline) -> Ids fails Problem {
   var ids = Ids {}
 
   // The ids that have to be written as they are go first, so that the others can avoid them.
-  for at in 0..outline.items.size { ids.define(outline, at, :fixed) }
-  for at in 0..outline.items.size { ids.define(outline, at, :prefixed) }
+  for at in 0..outline.items.size {
+    invariant every done in 0..at { ids.lists(outline, done, :fixed) }
+
+    ids.define(outline, at, :fixed)
+  }
+
+  for at in 0..outline.items.size {
+    invariant every done in 0..outline.items.size { ids.lists(outline, done, :fixed) }
+    invariant every done in 0..at { ids.lists(outline, done, :prefixed) }
+
+    ids.define(outline, at, :prefixed)
+  }
 
   for at, item in outline.items {
     if item.content is :element(element)
@@ -127,7 +139,7 @@ type Kind = fixed | prefixed
 fn Ids.define(edit self, outline: Outline, at: Size, kind: Kind) fails Problem {
   claim if (old self).is_sound(outline) { @is_sound(outline) }
   claim if succeeds { @lists(outline, at, kind) }
-  claim every key, _ in old @by_name { @by_name.has(key) }
+  claim every key, found in old @by_name { @by_name.get(key) == found }
 
   item = outline.items[at]
   :element(element) = item.content else return

@@ -5,7 +5,36 @@ import graph { Graph }
 import ./ids { Ids }
 import ./outline { Outline }
 import ./problems { Problem }
-import ./references { drawn_target }
+import ./references { draws_with, drawn_target }
+
+part proofs/loops
+
+// No chain of dependencies comes back to where it began.
+internal spec fn has_no_loop(outline: Outline) -> Bool {
+  opaque
+
+  every chain: List<Size> { not is_loop(outline, chain) }
+}
+
+spec fn is_loop(outline: Outline, chain: [Size]) -> Bool {
+  chain.size > 1
+    and chain.first() == chain.last()
+    and every i in 1..chain.size { depends_on(outline, chain[i - 1], chain[i]) }
+}
+
+spec fn depends_on(outline: Outline, at: Size, other: Size) -> Bool {
+  opaque
+
+  if at >= outline.items.size or other >= outline.items.size { return false }
+  (other > 0 and outline.items[other].parent == at) or refers_to(outline, at, other)
+}
+
+spec fn refers_to(outline: Outline, at: Size, other: Size) -> Bool {
+  require at < outline.items.size
+
+  outline.items[at].content is :element(element)
+    and any attribute in element.attributes { draws_with(outline, at, attribute, other) }
+}
 
 // The position of an element, and that of one which it depends on.
 type Dependency = (Int, Int)
@@ -13,23 +42,44 @@ type Dependency = (Int, Int)
 internal fn check_loops(outline: Outline, ids: Ids) fails Problem {
   proved require outline.is_tree(), ids.is_sound(outline), ids.is_complete(outline)
 
+  claim if succeeds { has_no_loop(outline) }
+
   references = drawn_references(outline, ids)
-  if references.is_empty() { return }
+  if references.is_empty() {
+    proof ranks_rule_out_loops(outline, range_list(0, outline.items.size).map(at => -at))
+    return
+  }
 
   dependencies = graph_of(outline, references)
-  _ = dependencies.reverse_toposort() catch _ {
+  order = dependencies.reverse_toposort() catch _ {
     fail outline.problem(first_in_loop(dependencies, references), :reference_loop)
   }
+
+  proof order_rules_out_loops(outline, dependencies, order)
 }
 
 // These are in the order of the page.
 fn drawn_references(outline: Outline, ids: Ids) -> List<Dependency> fails Problem {
   proved require outline.is_tree(), ids.is_sound(outline), ids.is_complete(outline)
 
+  claim if succeeds {
+    every at in 0..outline.items.size { lists_targets(outline, result, at) }
+  }
+
   var references = List<Dependency>()
   for at, item in outline.items {
+    invariant every done in 0..at { lists_targets(outline, references, done) }
+
     :element(element) = item.content else continue
-    for attribute in element.attributes {
+    for index, attribute in element.attributes {
+      invariant every done in 0..at { lists_targets(outline, references, done) }
+      invariant every done in 0..index {
+        every other in 0..outline.items.size {
+          not draws_with(outline, at, element.attributes[done], other)
+            or references.has((at, other))
+        }
+      }
+
       if drawn_target(outline, ids, at, attribute) is some(found) { references.push((at, found)) }
     }
   }
@@ -38,6 +88,12 @@ fn drawn_references(outline: Outline, ids: Ids) -> List<Dependency> fails Proble
 }
 
 fn graph_of(outline: Outline, references: [Dependency]) -> Graph {
+  claim result.node_count == outline.items.size
+  claim every reference in references { result.has_edge(reference.0, u32.wrap(reference.1)) }
+  claim every at in 1..outline.items.size {
+    result.has_edge(outline.items[at].parent, u32.wrap(at))
+  }
+
   var edges = copy references
   for at in 1..outline.items.size { edges.push((outline.items[at].parent, at)) }
   Graph.from_edges(outline.items.size, edges) else panic("a page has under 2^30 dependencies")

@@ -143,6 +143,19 @@ internal spec fn can_mean(
   has_name(outline, found, scope, id_meant(outline, scope, attribute, name))
 }
 
+// Whether this attribute has the element at `at` drawn with the one at `found`.
+internal spec fn draws_with(outline: Outline, at: Size, attribute: Attribute, found: Size) -> Bool {
+  opaque
+
+  require at < outline.items.size
+
+  :element(element) = outline.items[at].content else return false
+  some([name]) = names_in(element.tag, attribute) else return false
+  is_reuse = attribute.name.text == "href" and (element.tag is :use or has_gradient_at(outline, at))
+  (is_reuse or attribute.name.text is "fill" | "stroke" | "clip-path" | "mask")
+    and can_mean(outline, at, attribute, name, found)
+}
+
 // Whether `found` is the kind of element that this attribute needs, if it's one of a drawing's.
 spec fn can_draw_with(outline: Outline, at: Size, attribute: Str, found: Size) -> Bool {
   if attribute == "clip-path" { return outline.has_tag(found, :clipPath) }
@@ -355,6 +368,12 @@ internal fn drawn_target(outline: Outline, ids: Ids, at: Size, attribute: Attrib
     fails Problem {
   proved require outline.is_tree(), ids.is_sound(outline), ids.is_complete(outline)
   proved require at < outline.items.size
+
+  claim if succeeds {
+    every found in 0..outline.items.size {
+      not draws_with(outline, at, attribute, found) or result == found
+    }
+  }
 
   if not is_drawn(outline, at, attribute) { return none }
   if attribute.name.role is :paint {

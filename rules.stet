@@ -5,6 +5,7 @@ import ./attributes { has_no_outside_code, is_list }
 import ./ids { Ids, is_word }
 import ./indenting { Breaks, Layout, leaves_text_alone }
 import ./listing { listing_of }
+import ./loops { has_no_loop }
 import ./nesting { has_no_known_misnesting, has_no_stray_svg, keeps_text_apart }
 import ./nodes { Attribute, Element, Node }
 import ./outline { Whole }
@@ -43,6 +44,7 @@ spec fn keeps_rules(plan: Plan, layout: Layout) -> Bool {
         and has_one_field(plan.outline, at)
         and stays_on_page(plan.outline, at)
     })
+    and has_no_loop(plan.outline)
     and leaves_text_alone(plan.outline, plan.breaks)
     and (layout is :indented or every breaks in plan.breaks { breaks == Breaks {} })
 }
