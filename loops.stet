@@ -68,8 +68,6 @@ fn drawn_references(outline: Outline, ids: Ids) -> List<Dependency> fails Proble
 
   var references = List<Dependency>()
   for at, item in outline.items {
-    invariant every done in 0..at { lists_targets(outline, references, done) }
-
     :element(element) = item.content else continue
     for index, attribute in element.attributes {
       invariant every done in 0..at { lists_targets(outline, references, done) }

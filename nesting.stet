@@ -133,6 +133,7 @@ internal fn check_nesting(outline: Outline) fails Problem {
 
   var around = OpenElements { tags: if outline.whole is :page { [] } else { [:html, :body] } }
   for at, item in outline.items {
+    // A part's `body` is never closed, so nothing at its top is in an SVG element.
     invariant around.tags.size >= outline.whole.depth
     invariant outline.whole is :page or around.tags[1] is :body
 
@@ -155,11 +156,6 @@ internal fn check_nesting(outline: Outline) fails Problem {
     around.close_to(item.depth)
     prove around.tags.size == item.depth
     prove item.parent == 0 or outline.tag(item.parent) == around.tags.last()
-    spec grandparent = outline.items[item.parent].parent
-    prove grandparent == 0
-      or agree(grandparent, outline.items[grandparent], item.parent, outline.items[item.parent])
-    prove grandparent == 0 or outline.tag(grandparent) == some(around.tags[item.depth - 2])
-    prove if ends_in_svg(around.tags) { has_svg_host(outline, at) }
     refusal = if item.content is :element(element) {
       around.open(element)
     } else {

@@ -40,6 +40,7 @@ proof fn ranks_rule_out_loops(outline: Outline, ranks: [Int]) {
 
   claim has_no_loop(outline)
 
+  // Ranks fall along a chain, so it can't end where it began.
   prove every chain: List<Size> { not is_loop(outline, chain) } by {
     if is_loop(outline, chain) { ranks_fall(outline, ranks, chain, chain.size - 1) }
   }
@@ -51,8 +52,6 @@ proof fn ranks_fall(outline: Outline, ranks: [Int], chain: [Size], last: Size) {
   decreases last
 
   claim chain[0] < ranks.size and chain[last] < ranks.size and ranks[chain[last]] < ranks[chain[0]]
-
-  prove depends_on(outline, chain[last - 1], chain[last])
 
   if last > 1 { ranks_fall(outline, ranks, chain, last - 1) }
 }

@@ -30,12 +30,4 @@ proof fn hosts_lead_to_svg(outline: Outline, count: Size) {
 
   if count == 0 { return }
   hosts_lead_to_svg(outline, count - 1)
-  last = count - 1
-  parent = outline.items[last].parent
-  grandparent = outline.items[parent].parent
-  prove parent == 0 or agree(parent, outline.items[parent], last, outline.items[last])
-  prove grandparent == 0
-    or agree(grandparent, outline.items[grandparent], parent, outline.items[parent])
-  prove has_svg_host(outline, last)
-  prove not is_stray_svg(outline, last)
 }
