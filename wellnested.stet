@@ -88,7 +88,8 @@ pub fn class(take classes: Text) -> Attribute { attribute("class", classes) }
 pub fn id(take name: Text) -> Attribute { attribute("id", name) }
 
 // An attribute that outside text mustn't fill: an event handler, a `srcdoc`, the address of a
-// script on another site, or a link whose scheme isn't http, https, mailto, tel or sms.
+// script, a `use` or a gradient on another site, or a link whose scheme isn't http, https, mailto,
+// tel or sms.
 pub fn trusted(take name: AttributeName, value: Code) -> Attribute {
   Attribute { name, value: value.text, is_trusted: true }
 }
