@@ -2,10 +2,9 @@
 // element that it's drawn with.
 
 import graph { Graph }
-import ./ids { Ids }
 import ./outline { Outline }
 import ./problems { Problem }
-import ./references { draws_with, drawn_target }
+import ./references { Dependency, lists_targets, refers_to }
 
 part proofs/loops
 
@@ -29,22 +28,12 @@ spec fn depends_on(outline: Outline, at: Size, other: Size) -> Bool {
   (other > 0 and outline.items[other].parent == at) or refers_to(outline, at, other)
 }
 
-spec fn refers_to(outline: Outline, at: Size, other: Size) -> Bool {
-  require at < outline.items.size
-
-  outline.items[at].content is :element(element)
-    and any attribute in element.attributes { draws_with(outline, at, attribute, other) }
-}
-
-// The position of an element, and that of one which it depends on.
-type Dependency = (Int, Int)
-
-internal fn check_loops(outline: Outline, ids: Ids) fails Problem {
-  proved require outline.is_tree(), ids.is_sound(outline), ids.is_complete(outline)
+internal fn check_loops(outline: Outline, references: [Dependency]) fails Problem {
+  proved require outline.is_tree()
+  proved require every at in 0..outline.items.size { lists_targets(outline, references, at) }
 
   claim if succeeds { has_no_loop(outline) }
 
-  references = drawn_references(outline, ids)
   if references.is_empty() {
     proof ranks_rule_out_loops(outline, range_list(0, outline.items.size).map(at => -at))
     return
@@ -56,33 +45,6 @@ internal fn check_loops(outline: Outline, ids: Ids) fails Problem {
   }
 
   proof order_rules_out_loops(outline, dependencies, order)
-}
-
-// These are in the order of the page.
-fn drawn_references(outline: Outline, ids: Ids) -> List<Dependency> fails Problem {
-  proved require outline.is_tree(), ids.is_sound(outline), ids.is_complete(outline)
-
-  claim if succeeds {
-    every at in 0..outline.items.size { lists_targets(outline, result, at) }
-  }
-
-  var references = List<Dependency>()
-  for at, item in outline.items {
-    :element(element) = item.content else continue
-    for index, attribute in element.attributes {
-      invariant every done in 0..at { lists_targets(outline, references, done) }
-      invariant every done in 0..index {
-        every other in 0..outline.items.size {
-          not draws_with(outline, at, element.attributes[done], other)
-            or references.has((at, other))
-        }
-      }
-
-      if drawn_target(outline, ids, at, attribute) is some(found) { references.push((at, found)) }
-    }
-  }
-
-  references
 }
 
 fn graph_of(outline: Outline, references: [Dependency]) -> Graph {

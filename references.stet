@@ -13,6 +13,12 @@ import ./tags { Tag }
 // the attribute's among that element's.
 internal type Rewrites = Map<(Size, Size), Text>
 
+// The position of an element, and that of one which it depends on.
+internal type Dependency = (Int, Int)
+
+// `drawn` has the references that elements are drawn with, in the order of the page.
+internal data Resolution { rewrites: Rewrites, drawn: List<Dependency> }
+
 // Each id is to be written as it was assigned, and each reference as the id of its target.
 internal spec fn is_resolved(outline: Outline, ids: Ids, rewrites: Rewrites, at: Size) -> Bool {
   require at < outline.items.size
@@ -143,8 +149,23 @@ internal spec fn can_mean(
   has_name(outline, found, scope, id_meant(outline, scope, attribute, name))
 }
 
+internal spec fn lists_targets(outline: Outline, references: [Dependency], at: Size) -> Bool {
+  require at < outline.items.size
+
+  every other in 0..outline.items.size {
+    not refers_to(outline, at, other) or references.has((at, other))
+  }
+}
+
+internal spec fn refers_to(outline: Outline, at: Size, other: Size) -> Bool {
+  require at < outline.items.size
+
+  outline.items[at].content is :element(element)
+    and any attribute in element.attributes { draws_with(outline, at, attribute, other) }
+}
+
 // Whether this attribute has the element at `at` drawn with the one at `found`.
-internal spec fn draws_with(outline: Outline, at: Size, attribute: Attribute, found: Size) -> Bool {
+spec fn draws_with(outline: Outline, at: Size, attribute: Attribute, found: Size) -> Bool {
   opaque
 
   require at < outline.items.size
@@ -235,12 +256,13 @@ spec fn has_base_address(outline: Outline) -> Bool {
   }
 }
 
-internal fn resolve(outline: Outline, ids: Ids) -> Rewrites fails Problem {
+internal fn resolve(outline: Outline, ids: Ids) -> Resolution fails Problem {
   proved require outline.is_tree(), ids.is_sound(outline), ids.is_complete(outline)
 
   claim if succeeds {
     every at in 0..outline.items.size {
-      is_resolved(outline, ids, result, at)
+      is_resolved(outline, ids, result.rewrites, at)
+        and lists_targets(outline, result.drawn, at)
         and has_one_field(outline, at)
         and stays_on_page(outline, at)
     }
@@ -250,7 +272,7 @@ internal fn resolve(outline: Outline, ids: Ids) -> Rewrites fails Problem {
     item => item.content is :element(element) and element.tag is :base and element.has("href")
   )
 
-  var rewrites = Rewrites()
+  var rewrites = Rewrites(), drawn = List<Dependency>()
   for at, item in outline.items {
     // The labels and addresses so far have been checked.
     invariant every done in 0..at {
@@ -273,15 +295,25 @@ internal fn resolve(outline: Outline, ids: Ids) -> Rewrites fails Problem {
         )
       }
 
+      // No reference of a drawing has been missed.
+      invariant every done in 0..at { lists_targets(outline, drawn, done) }
+      invariant every done in 0..index {
+        every other in 0..outline.items.size {
+          not draws_with(outline, at, element.attributes[done], other) or drawn.has((at, other))
+        }
+      }
+
       if rewrite(outline, ids, at, element.tag, attribute) is some(value) {
         rewrites[(at, index)] = value
       }
+
+      if drawn_target(outline, ids, at, attribute) is some(found) { drawn.push((at, found)) }
     }
 
     if element.tag is :label { check_label(outline, ids, at, element) }
   }
 
-  rewrites
+  Resolution { rewrites, drawn }
 }
 
 // The page's own address isn't known, so a `base` with any `href` is taken to name another page.
@@ -364,8 +396,7 @@ fn link_target(outline: Outline, ids: Ids, at: Size, attribute: Attribute, spell
 }
 
 // Returns the position of the element that this attribute has the one at `at` drawn with, if any.
-internal fn drawn_target(outline: Outline, ids: Ids, at: Size, attribute: Attribute) -> Size?
-    fails Problem {
+fn drawn_target(outline: Outline, ids: Ids, at: Size, attribute: Attribute) -> Size? fails Problem {
   proved require outline.is_tree(), ids.is_sound(outline), ids.is_complete(outline)
   proved require at < outline.items.size
 

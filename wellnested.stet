@@ -16,7 +16,7 @@ import ./order { check_order }
 import ./outline { Outline, Whole }
 import ./problems
 import ./reading { reads_as_planned }
-import ./references
+import ./references { Resolution }
 import ./rules { is_rendering, rules_follow }
 import ./tags
 import ./writer { Plan }
@@ -125,8 +125,8 @@ fn render(root: Node, whole: Whole, layout: Layout) -> Text fails Problem {
   check_order(outline)
   check_attributes(outline)
   assigned = Ids.assign(outline)
-  rewrites = references.resolve(outline, assigned)
-  check_loops(outline, assigned)
+  Resolution { rewrites, drawn } = references.resolve(outline, assigned)
+  check_loops(outline, drawn)
   breaks = indenting.find_breaks(outline, layout)
   plan = Plan { outline, rewrites, breaks }
   proof rules_follow(plan, assigned)

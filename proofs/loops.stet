@@ -2,14 +2,6 @@
 
 part of loops
 
-spec fn lists_targets(outline: Outline, references: [Dependency], at: Size) -> Bool {
-  require at < outline.items.size
-
-  every other in 0..outline.items.size {
-    not refers_to(outline, at, other) or references.has((at, other))
-  }
-}
-
 proof fn order_rules_out_loops(outline: Outline, dependencies: Graph, order: [u32]) {
   require dependencies.node_count == outline.items.size
   require every at in 0..outline.items.size { order.has(u32.wrap(at)) }
