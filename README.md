@@ -95,10 +95,10 @@ has to stay on the site, unless it's `trusted`.
   copy's id, and a loop through it isn't found. Use the attribute, or an id of the page's.
 - The table follows the HTML standard, but a `tr` needs its `tbody`, and two `main` elements are
   accepted.
-- An attribute's value is only checked for ids and unsafe addresses, and the addresses in a `srcset`,
-  an `imagesrcset` or a `ping` aren't checked. So keep visitors' text out of those, `style`, the
-  address of a script, a style sheet or a `use`, a refresh in a `meta`, a `mask` (where CSS has other
-  ways to name a picture than `url`), and any `data-` attribute that your scripts run.
+- An attribute's value is only checked for ids and unsafe addresses, and the addresses in a
+  `srcset`, an `imagesrcset` or a `ping` aren't checked. So keep visitors' text out of those,
+  `style`, the address of a script, a style sheet or a `use`, a refresh in a `meta`, a `mask` (where
+  CSS has other ways to name a picture than `url`), and any `data-` attribute that your scripts run.
 - Ids are unique within one call, and a part can't refer to the page that it's put in, so join nodes
   and not rendered text. A fragment reaches outside itself only by `on_page`, though a label with no
   `for` may hold a field from a slot or another fragment.

@@ -70,8 +70,7 @@ pub fn slot(take children: List<Node>) -> Node { Node { shape: :slot(children) }
 
 // An attribute whose value may come from anywhere. It's escaped when it's written. One that refers
 // to ids, such as `for`, `aria-describedby`, a `fill` of `url(#name)` or an address that begins
-// with
-// #, means the ids of its own fragment, and is rewritten along with them.
+// with #, means the ids of its own fragment, and is rewritten along with them.
 pub fn attribute(take name: AttributeName, take value: Text) -> Attribute {
   Attribute { name, value }
 }

@@ -32,8 +32,8 @@ proof fn ranks_rule_out_loops(outline: Outline, ranks: [Int]) {
 
   claim has_no_loop(outline)
 
-  // Ranks fall along a chain, so it can't end where it began.
   prove every chain: List<Size> { not is_loop(outline, chain) } by {
+    // Ranks fall along a chain, so it can't end where it began.
     if is_loop(outline, chain) { ranks_fall(outline, ranks, chain, chain.size - 1) }
   }
 }
