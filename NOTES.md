@@ -15,10 +15,11 @@ None.
 6. Merging class lists loses no class, and repeats none.
 7. Each copy of a drawing is painted, clipped and masked by its own definitions, unless I ask for
    the page's, and no drawing depends on itself.
+8. Whatever reads a data block from my page and parses it gets the value that I gave.
 
 ## Other rules that a user would notice
 - Only the first problem is reported. Depth is checked first, then nesting, the order of children,
-  attributes, ids, references and loops.
+  attributes, JSON, ids, references and loops.
 - In a path, `p[2]` is its parent's second `p`, `card()` is a fragment, and groups don't appear.
 - Elements nest at most 512 deep, counting `html` and `body`, since browsers flatten anything
   deeper. Nodes of every kind nest at most 4,096 deep.
@@ -75,3 +76,11 @@ None.
 - An SVG element with a `tabindex` can't be in a link or a button, just as an HTML one can't.
 - Nothing may come before a `url(#name)`, not even a space. Spaces around the name are dropped, in
   quotes too. Without quotes, the name ends at the first `)`. A `url(` in the name is part of it.
+- In a data block's strings, `<`, `>` and `&` are written as `\u003c`, `\u003e` and `\u0026`. Every
+  other byte is kept, including the spacing around the value. An id in the JSON isn't rewritten.
+- A block's `type` has to be `application/json`, `text/json` or a media type that ends in `+json`,
+  in either case, with any parameters after a `;`. Any other is refused as a problem with an
+  attribute, even if it's `trusted`, since a browser might run or obey the block (rule 1).
+- JSON nests at most 100 deep, and has to be under 1 GiB. A byte order mark before it is refused.
+- Names in an object are compared with their escapes decoded, so `"a"` repeats `"\u0061"`. Half a
+  surrogate pair is accepted, and differs from any other half and from U+FFFD.
