@@ -1,7 +1,7 @@
 // Text that a browser runs, and that escaping therefore can't make safe.
 
 // A script, a style sheet or an attribute's value that the programmer wrote. It can only be a
-// string literal with no interpolation. Pass data to a script in a `data-` attribute.
+// string literal with no interpolation. Give a script its data in a data block or an attribute.
 pub type Code { internal readonly text: Text }
 
 pub Code is FromLiteral<()> {

@@ -21,12 +21,14 @@ internal type Shape =
   | fragment(name: Text, children: List<Node>)
   | slot(List<Node>)
 
-// `code` is the contents of a `script` or a `style`.
+// The contents of a `script` or a `style`. A `script` that holds JSON is a *data block*.
+internal type Source = code(Code) | json(Text)
+
 internal data Element {
   tag: Tag,
   attributes: List<Attribute> = [],
   children: List<Node> = [],
-  code: Code? = none,
+  source: Source? = none,
   keeps_whitespace: Bool = false,
 }
 

@@ -36,7 +36,7 @@ internal spec fn is_within_model(plan: Plan) -> Bool {
 spec fn is_ordinary(element: Element) -> Bool {
   not is_raw_text_tag(element.tag.name.bytes)
     and element.tag is not :clipPath | :linearGradient | :radialGradient
-    and element.code is none
+    and element.source is none
     and every attribute in element.attributes {
       every c in attribute.name.text.bytes { c is not 'A'..='Z' | '_' | '.' | ':' }
     }

@@ -1,6 +1,7 @@
 // Says, for claims, exactly which bytes a plan is written as. Nothing here runs. The writer is
 // proved to agree with it. All that a caller gave as a text or a value goes through `escaped`.
 
+import markup { escape_for_script_spec }
 import ./attributes { first_uses, is_list }
 import ./escape { escaped }
 import ./nodes { Element }
@@ -43,11 +44,25 @@ internal spec fn html_at(plan: Plan, at: Int) -> [u8] {
         ""
       }
 
-      code: [u8] = if element.code is some(given) { given.text.bytes } else { "" }
       children = html_between(plan, at + 1, plan.outline.items[at].end)
       line = if plan.breaks.get(at)?.before_end == true { new_line(plan, at) } else { [] }
-      start_tag + spare + code + children + line + "</" + element.tag.name.bytes + ">"
+      start_tag
+        + spare
+        + source_html(element)
+        + children
+        + line
+        + "</"
+        + element.tag.name.bytes
+        + ">"
     }
+  }
+}
+
+internal spec fn source_html(element: Element) -> [u8] {
+  match element.source {
+    none => []
+    some(:code(code)) => code.text.bytes
+    some(:json(json)) => escape_for_script_spec(json.bytes)
   }
 }
 

@@ -44,12 +44,22 @@ pub fn element(
 
 // A `script` element with this code in it. For one that has a `src`, use `element`.
 pub fn script(take source: Code, take attributes: List<Attribute> = []) -> Node {
-  Node.of(Element { tag: :script, attributes, code: source })
+  Node.of(Element { tag: :script, attributes, source: :code(source) })
+}
+
+// A `script` element that holds JSON from anywhere, for a script or a search engine to read. Its
+// `type` is application/json, unless it's given another JSON type.
+pub fn data_block(take json: Text, take attributes: List<Attribute> = []) -> Node {
+  if not attributes.any(given => given.is_present and given.name.text == "type") {
+    attributes.insert(0, attribute("type", "application/json"))
+  }
+
+  Node.of(Element { tag: :script, attributes, source: :json(json) })
 }
 
 // A `style` element with these rules in it.
 pub fn style_sheet(take rules: Code, take attributes: List<Attribute> = []) -> Node {
-  Node.of(Element { tag: :style, attributes, code: rules })
+  Node.of(Element { tag: :style, attributes, source: :code(rules) })
 }
 
 // Text from anywhere. It's escaped when it's written.

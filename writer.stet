@@ -1,5 +1,6 @@
 // Writes an outline that has been checked.
 
+import markup { json_for_script }
 import ./attributes { first_uses, is_list, merge }
 import ./escape { add_escaped, escaped }
 import ./indenting { Breaks }
@@ -61,7 +62,12 @@ fn Plan.write_element(self, edit out: Text, at: Size, element: Element) {
 
   // A browser drops a line feed that comes straight after these tags, so it's given a spare.
   if element.tag is :pre | :textarea and @starts_with_line_feed(at) { out.push('\n') }
-  if element.code is some(code) { out.add(code.text) }
+  match element.source {
+    none => {}
+    some(:code(code)) => out.add(code.text)
+    some(:json(json)) => out.add(json_for_script(json))
+  }
+
   @write_children(edit out, at)
   if @breaks[at].before_end { @break_line(edit out, at) }
   out.add("</{element.tag.name}>")
