@@ -1,6 +1,7 @@
 // Checks each element's attributes, and merges those that are lists.
 
 import ./addresses { has_safe_scheme, is_inline_image, stays_on_site }
+import ./blocks { block_refusal }
 import ./escape { escaped, escaping_is_one_to_one }
 import ./names { AttributeName }
 import ./nodes { Attribute }
@@ -43,6 +44,10 @@ internal fn check_attributes(outline: Outline) fails Problem {
     if element.tag is :svg { svg_end = max(svg_end, item.end) }
     is_svg = at < svg_end
     for index, attribute in element.attributes {
+      if element.source is some(:json(_)) and block_refusal(attribute) is some(reason) {
+        fail outline.problem(at, reason)
+      }
+
       if refusal(element.tag, is_svg, attribute, element.attributes[..index]) is some(reason) {
         fail outline.problem(at, reason)
       }

@@ -23,6 +23,7 @@ pub type Reason =
   | needs_code(name: Text)
   | unsafe_address(name: Text)
   | stray_url(name: Text)
+  | not_a_json_type(Text)
   | invalid_id(Text)
   | repeated_id(Text)
   | unknown_id(Text)
@@ -73,6 +74,7 @@ fn explain(reason: Reason) -> Text {
     :unsafe_address(name) => "the address in {name} isn't safe"
     :stray_url(name) =>
       "the attribute {name} can't have a backslash, or any url but a leading url(#name)"
+    :not_a_json_type(given) => "\"{given}\" isn't a JSON type"
     :invalid_id(id) => "\"{id}\" isn't a valid id"
     :repeated_id(id) => "the id \"{id}\" is already in use"
     :unknown_id(id) => "no id \"{id}\" is in scope here"

@@ -2,7 +2,7 @@ import html
 import json
 import wellnested {
   Layout, Tag, attribute, class, data_block, element, flag, fragment, group, id, render_page,
-  render_part, script, text,
+  render_part, script, text, trusted,
 }
 import ./helpers { el, is_accepted, nest, outcome, page, page_outcome }
 
@@ -95,4 +95,74 @@ test "a block reads back as the value that it was given" (
   tokens = html.tokens(render_part(group([data_block(given), el(:hr)])))
   [:start(_), :text(found), :end("script"), :start(_)] = tokens else panic("the tags have changed")
   expect json.normalize(found) == json.normalize(given)
+}
+
+test "a block takes a script's attributes, apart from src" {
+  expect outcome(data_block("1", [attribute("nonce", "n"), flag("async"), flag("src", false)]))
+    == `<script type="application/json" nonce="n" async="">1</script>`
+  expect outcome(data_block("1", [attribute("href", "/")]))
+    == "script: this can't have the attribute href"
+
+  src = each(
+    attribute("src", "/d.json"),
+    attribute("src", "//a.test"),
+    trusted("src", "/d.json"),
+    flag("src"),
+  )
+  expect outcome(data_block("1", [src])) == "script: this can't have the attribute src"
+}
+
+test "an ordinary script with a JSON type isn't a block" {
+  expect outcome(script("[<", [attribute("type", "application/json"), attribute("src", "/d")]))
+    == `<script type="application/json" src="/d">[<</script>`
+}
+
+test "any JSON type is kept as it's spelled" {
+  given = each(
+    "application/json",
+    "text/json",
+    " Application/LD+JSON ",
+    "application/vnd.api+json",
+    "model/gltf+json",
+    "application/json ; charset=utf-8",
+    "application/ld+json;profile=http://www.w3.org/ns/json-ld#frame",
+  )
+
+  expect outcome(data_block("1", [attribute("type", given)]))
+    == "<script type=\"{given}\">1</script>"
+}
+
+test "any other type is refused, since a browser might run the block" {
+  given = each(
+    "",
+    " ",
+    "module",
+    "importmap",
+    "speculationrules",
+    "text/javascript",
+    "text/javascript;a=b+json",
+    "text/javascript,a/b+json",
+    "text/javascript +json",
+    "text/plain",
+    "application/jsonp",
+    "json",
+    "ld+json",
+    "/ld+json",
+  )
+
+  expect outcome(data_block("1", [attribute("type", given)]))
+    == "script: \"{given}\" isn't a JSON type"
+}
+
+test "neither trusted nor a second type gets around that" {
+  json_type = attribute("type", "application/json")
+  for attributes in [
+    [trusted("type", "module"), json_type],
+    [json_type, attribute("type", "module")],
+  ] {
+    expect outcome(data_block("1", attributes)) == `script: "module" isn't a JSON type`
+  }
+
+  expect outcome(data_block("1", [json_type, json_type]))
+    == "script: the attribute type is given twice"
 }
