@@ -1,7 +1,14 @@
 // What a data block may have. Its JSON comes from outside, so a browser must never run it.
 
+import json
 import ./nodes { Attribute }
-import ./problems { Reason }
+import ./outline { Outline }
+import ./problems { Problem, Reason }
+
+const max_json_depth = 100
+
+// Without `from_request`, a byte order mark would be skipped, and JSON.parse refuses one.
+const strict = json.Options { max_depth: max_json_depth, from_request: true }
 
 // Returns why a block can't have an attribute that another script could. `trusted` makes no
 // difference, since it doesn't vouch for the JSON.
@@ -24,4 +31,23 @@ fn is_json_type(media_type: Str) -> Bool {
 fn is_token(word: Str) -> Bool {
   not word.is_empty()
     and word.bytes.all(c => c.is_letter() or c.is_digit() or "!#$%&'*+-.^_`|~".has(c))
+}
+
+internal fn check_json(outline: Outline) fails Problem {
+  for at, item in outline.items {
+    :element(element) = item.content else continue
+    some(:json(text)) = element.source else continue
+    if fault_in(text) is some(fault) { fail outline.problem(at, :invalid_json(fault)) }
+  }
+}
+
+// Returns what's wrong with a text, in words that follow its name, as in "must be JSON, but is
+// empty".
+fn fault_in(text: Str) -> Text? {
+  _ = json.parse_with(text, strict) catch error {
+    if error.cause is :too_deep { return "is nested more than {max_json_depth} levels deep" }
+    return "{error.reason}"
+  }
+
+  none
 }

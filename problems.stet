@@ -24,6 +24,7 @@ pub type Reason =
   | unsafe_address(name: Text)
   | stray_url(name: Text)
   | not_a_json_type(Text)
+  | invalid_json(fault: Text)
   | invalid_id(Text)
   | repeated_id(Text)
   | unknown_id(Text)
@@ -75,6 +76,7 @@ fn explain(reason: Reason) -> Text {
     :stray_url(name) =>
       "the attribute {name} can't have a backslash, or any url but a leading url(#name)"
     :not_a_json_type(given) => "\"{given}\" isn't a JSON type"
+    :invalid_json(fault) => "this block's text {fault}"
     :invalid_id(id) => "\"{id}\" isn't a valid id"
     :repeated_id(id) => "the id \"{id}\" is already in use"
     :unknown_id(id) => "no id \"{id}\" is in scope here"

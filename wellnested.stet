@@ -5,6 +5,7 @@ pub module
 
 import ./addresses
 import ./attributes { check_attributes }
+import ./blocks { check_json }
 import ./code
 import ./ids { Ids }
 import ./indenting
@@ -133,6 +134,7 @@ fn render(root: Node, whole: Whole, layout: Layout) -> Text fails Problem {
   check_nesting(outline)
   check_order(outline)
   check_attributes(outline)
+  check_json(outline)
   assigned = Ids.assign(outline)
   Resolution { rewrites, drawn } = references.resolve(outline, assigned)
   check_loops(outline, drawn)
