@@ -45,9 +45,27 @@ internal fn check_json(outline: Outline) fails Problem {
 // empty".
 fn fault_in(text: Str) -> Text? {
   _ = json.parse_with(text, strict) catch error {
-    if error.cause is :too_deep { return "is nested more than {max_json_depth} levels deep" }
-    return "{error.reason}"
+    return match error.cause {
+      :duplicate_name if differs_by_surrogates(text) => none
+      :too_deep => "is nested more than {max_json_depth} levels deep"
+      else => "{error.reason}"
+    }
   }
 
   none
+}
+
+// std reads any half of a surrogate pair as U+FFFD, so it can take two names for one where a
+// browser wouldn't. Returns whether that's all that it has against this text.
+fn differs_by_surrogates(text: Str) -> Bool {
+  if not json.has_lone_surrogate(text) { return false }
+  doc = json.parse_with(text, json.Options { ..strict, allow_duplicates: true }) catch _ {
+    return false
+  }
+
+  // `json()` has one spelling for each string, in which only a half is escaped as \ud. Here each
+  // half is made to read as its own escape, and a real backslash is doubled to tell it from those.
+  spelled_out = doc.root().json().replace(`\\`, `\u005c\u005c`).replace(`\ud`, `\u005cud`)
+  _ = json.parse_with(spelled_out, strict) catch _ { return false }
+  true
 }

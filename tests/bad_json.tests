@@ -56,3 +56,37 @@ test "bad JSON is reported after attributes, and before ids" {
   expect outcome(group([three, element(:div, [attribute("href", "/")])]))
     == "div: this can't have the attribute href"
 }
+
+test "halves of surrogate pairs are names of their own" {
+  // Each row has the spellings of one name.
+  names: List<List<Text>> = [
+    [`\ud83d`, `\uD83D`],
+    [`\ud83e`],
+    [`\ude00`],
+    [`\ud83d\ude00`, "😀"],
+    [`\ufffd`, "\u{fffd}"],
+    [`\\ud83d`, `\u005cud83d`],
+    [`\\\ud83d`, `\u005C\ud83d`],
+    [`\\\\ud83d`],
+    [`\ud7ff`, "\u{d7ff}"],
+  ]
+
+  first = each(0..names.size)
+  second = each(0..names.size)
+  others = each("", `,"\udb00":3,"\udb01":4`)
+  for a in names[first] {
+    for b in names[second] {
+      given = "\{\"{a}\":1,\"{b}\":2{others}}"
+      expect if first == second {
+        is_bad_json(given)
+      } else {
+        outcome(data_block(given)).contains(given)
+      }
+    }
+  }
+}
+
+test "such names excuse nothing else" {
+  halves = `{"\ud800":1,"\ud801":2}`
+  expect is_bad_json(each("{halves} 1", "\u{feff}{halves}", "[{halves},{lists(100)}]"))
+}
