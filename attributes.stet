@@ -1,7 +1,7 @@
 // Checks each element's attributes, and merges those that are lists.
 
 import ./addresses { has_safe_scheme, is_inline_image, stays_on_site }
-import ./blocks { block_refusal }
+import ./blocks { block_refusal, keeps_block_inert }
 import ./escape { escaped, escaping_is_one_to_one }
 import ./names { AttributeName }
 import ./nodes { Attribute }
@@ -11,10 +11,14 @@ import ./problems { Problem, Reason }
 import ./tags { Tag }
 
 // No attribute has outside text where a browser would run it, and no paint has an unchecked url.
+// Nor does one make a browser run a data block.
 internal spec fn has_no_outside_code(outline: Outline) -> Bool {
   every item in outline.items {
     if item.content is :element(element) {
-      every attribute in element.attributes { is_harmless(element.tag, attribute) }
+      every attribute in element.attributes {
+        is_harmless(element.tag, attribute)
+          and (element.source is not some(:json(_)) or keeps_block_inert(attribute))
+      }
     }
   }
 }

@@ -1,6 +1,7 @@
 // What a data block may have. Its JSON comes from outside, so a browser must never run it.
 
 import json
+import json/grammar
 import ./nodes { Attribute }
 import ./outline { Outline }
 import ./problems { Problem, Reason }
@@ -10,9 +11,19 @@ const max_json_depth = 100
 // Without `from_request`, a byte order mark would be skipped, and JSON.parse refuses one.
 const strict = json.Options { max_depth: max_json_depth, from_request: true }
 
+// No type that a browser runs or obeys, such as module, importmap or text/javascript, ends like
+// this.
+internal spec fn keeps_block_inert(attribute: Attribute) -> Bool {
+  if attribute.name.text != "type" { return attribute.name.text != "src" }
+  essence = attribute.value.cut(';').0.trim().lower_ascii()
+  essence.ends_with("/json") or essence.ends_with("+json")
+}
+
 // Returns why a block can't have an attribute that another script could. `trusted` makes no
 // difference, since it doesn't vouch for the JSON.
 internal fn block_refusal(attribute: Attribute) -> Reason? {
+  claim if result is none { keeps_block_inert(attribute) }
+
   match attribute.name.text {
     "src" => :attribute_not_allowed("src")
     "type" if not is_json_type(attribute.value) => :not_a_json_type(attribute.value)
@@ -33,7 +44,18 @@ fn is_token(word: Str) -> Bool {
     and word.bytes.all(c => c.is_letter() or c.is_digit() or "!#$%&'*+-.^_`|~".has(c))
 }
 
+// Each block was given one JSON value.
+internal spec fn has_sound_json(outline: Outline) -> Bool {
+  every item in outline.items {
+    if item.content is :element(element) and element.source is some(:json(text)) {
+      grammar.is_valid(text.bytes)
+    }
+  }
+}
+
 internal fn check_json(outline: Outline) fails Problem {
+  claim if succeeds { has_sound_json(outline) }
+
   for at, item in outline.items {
     :element(element) = item.content else continue
     some(:json(text)) = element.source else continue
@@ -44,6 +66,8 @@ internal fn check_json(outline: Outline) fails Problem {
 // Returns what's wrong with a text, in words that follow its name, as in "must be JSON, but is
 // empty".
 fn fault_in(text: Str) -> Text? {
+  claim if result is none { grammar.is_valid(text.bytes) }
+
   _ = json.parse_with(text, strict) catch error {
     return match error.cause {
       :duplicate_name if differs_by_surrogates(text) => none

@@ -2,6 +2,7 @@
 // Nothing here runs.
 
 import ./attributes { has_no_outside_code, is_list }
+import ./blocks { has_sound_json }
 import ./ids { Ids, is_word }
 import ./indenting { Breaks, Layout, leaves_text_alone }
 import ./listing { listing_of }
@@ -36,6 +37,7 @@ spec fn keeps_rules(plan: Plan, layout: Layout) -> Bool {
   keeps_text_apart(plan.outline)
     and (is_read_as_planned(plan) or not is_within_model(plan))
     and has_no_outside_code(plan.outline)
+    and has_sound_json(plan.outline)
     and has_no_known_misnesting(plan.outline)
     and has_no_stray_svg(plan.outline)
     and has_unique_ids(plan)

@@ -51,6 +51,13 @@ pub fn script(take source: Code, take attributes: List<Attribute> = []) -> Node 
 // A `script` element that holds JSON from anywhere, for a script or a search engine to read. Its
 // `type` is application/json, unless it's given another JSON type.
 pub fn data_block(take json: Text, take attributes: List<Attribute> = []) -> Node {
+  // A browser would run a script that had no type.
+  claim result.shape is :element(block)
+    and block.tag is :script
+    and block.source is some(:json(held))
+    and held == old json
+    and any given in block.attributes { given.name.text == "type" }
+
   if not attributes.any(given => given.is_present and given.name.text == "type") {
     attributes.insert(0, attribute("type", "application/json"))
   }
