@@ -2,9 +2,11 @@
 
 import json
 import json/grammar
+import ./json_reading { carries_value, escaping_keeps_value }
 import ./nodes { Attribute }
 import ./outline { Outline }
 import ./problems { Problem, Reason }
+import ./spelling { source_html }
 
 const max_json_depth = 100
 
@@ -44,11 +46,11 @@ fn is_token(word: Str) -> Bool {
     and word.bytes.all(c => c.is_letter() or c.is_digit() or "!#$%&'*+-.^_`|~".has(c))
 }
 
-// Each block was given one JSON value.
+// Each block was given one JSON value, and what's written for it reads back as that value.
 internal spec fn has_sound_json(outline: Outline) -> Bool {
   every item in outline.items {
     if item.content is :element(element) and element.source is some(:json(text)) {
-      grammar.is_valid(text.bytes)
+      grammar.is_valid(text.bytes) and carries_value(source_html(element), text.bytes)
     }
   }
 }
@@ -60,6 +62,7 @@ internal fn check_json(outline: Outline) fails Problem {
     :element(element) = item.content else continue
     some(:json(text)) = element.source else continue
     if fault_in(text) is some(fault) { fail outline.problem(at, :invalid_json(fault)) }
+    proof escaping_keeps_value(text.bytes)
   }
 }
 
