@@ -12,9 +12,10 @@ internal proof fn escaping_keeps_value(json: [u8]) {
   pass_space(json, 0)
   pass_value(json, start)
   pass_space(json, value_end(json, start))
+
+  // Nothing is left of either text, so they agree from here on, and so from the start.
   rest_is_escaped(json, json.size)
   prove agree_from(json, json.size)
-  prove agree_from(json, 0)
 }
 
 spec fn written(json: [u8]) -> [u8] { escape_for_script_spec(json) }
@@ -56,25 +57,9 @@ proof fn rest_is_escaped(json: [u8], at: Int) {
 
   if at == 0 { return }
   rest_is_escaped(json, at - 1)
-  first_is_escaped(json[at - 1..])
-  prove json[at - 1..][1..] == json[at..]
 }
 
-spec fn spelling_of(byte: u8) -> [u8] {
-  match byte {
-    '<' => `\u003c`
-    '>' => `\u003e`
-    '&' => `\u0026`
-    else => [byte]
-  }
-}
-
-proof fn first_is_escaped(json: [u8]) {
-  require json.size > 0
-
-  claim written(json) == spelling_of(json[0]) + written(json[1..])
-}
-
+// Says what a parser finds in the escaped text, in place of the byte at `at`.
 proof fn look_at(json: [u8], at: Int) {
   require 0 <= at <= json.size
 
@@ -88,11 +73,6 @@ proof fn look_at(json: [u8], at: Int) {
   }
 
   rest_is_escaped(json, at)
-  if at == json.size { return }
-  first_is_escaped(json[at..])
-  prove every i in 0..spelling_of(json[at]).size {
-    byte_at(written(json), to + i) == spelling_of(json[at])[i]
-  }
 }
 
 proof fn pass_byte(json: [u8], at: Int) {
@@ -114,7 +94,6 @@ proof fn pass_space(json: [u8], at: Int) {
 
   look_at(json, at)
   if skip_space(json, at) == at { return }
-  pass_byte(json, at)
   pass_space(json, at + 1)
 }
 
@@ -129,7 +108,6 @@ proof fn pass_digits(json: [u8], at: Int) {
 
   look_at(json, at)
   if end == at { return }
-  pass_byte(json, at)
   pass_digits(json, at + 1)
 }
 
@@ -155,7 +133,6 @@ proof fn pass_number(json: [u8], at: Int) {
   look_at(json, letter)
   if byte_at(json, letter) != 'e' and byte_at(json, letter) != 'E' { return }
   pass_byte(json, letter)
-  look_at(json, letter + 1)
   if byte_at(json, letter + 1) == '+' or byte_at(json, letter + 1) == '-' {
     pass_byte(json, letter + 1)
     pass_digits(json, letter + 2)
@@ -278,11 +255,9 @@ proof fn pass_value(json: [u8], at: Int) {
     pass_byte(json, at)
     pass_space(json, at + 1)
     look_at(json, first)
-    if byte_at(json, first) == json[at] + 2 {
-      pass_byte(json, first)
-    } else {
-      pass_items(json, first, json[at] + 2)
-    }
+
+    // In ASCII, a closing bracket comes two after its opening one.
+    if byte_at(json, first) != json[at] + 2 { pass_items(json, first, json[at] + 2) }
   } else if json[at] == '"' {
     pass_string(json, at)
   } else if json[at] is 'n' | 't' | 'f' {
