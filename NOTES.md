@@ -79,7 +79,7 @@ None.
 - In a data block's strings, `<`, `>` and `&` are written as `\u003c`, `\u003e` and `\u0026`. Every
   other byte is kept, including the spacing around the value. An id in the JSON isn't rewritten.
 - A block's `type` has to be `application/json`, `text/json` or a media type that ends in `+json`,
-  in either case, with any parameters after a `;`. Any other is refused as a problem with an
+  in upper or lower case, with any parameters after a `;`. Any other is refused as a problem with an
   attribute, even if it's `trusted`, since a browser might run or obey the block (rule 1).
 - JSON nests at most 100 deep, and has to be under 1 GiB. A byte order mark before it is refused.
 - Names in an object are compared with their escapes decoded, so `"a"` repeats `"\u0061"`. Half a
