@@ -137,34 +137,117 @@ most 100 deep, and has to be under 1 GiB. Anything else is refused as `invalid_j
 - Indenting doesn't read style sheets, so `li { display: inline }` needs `unindented` on the list.
 
 ## What's proved, and what's tested
-The proofs are about the HTML that `render_page` and `render_part` return, for any tree and either
-layout. It's exactly that tree's tags, attributes, code, JSON and text, in order, apart from the
-changes below, a page's doctype and the spare line feed that a `pre` or a `textarea` may need.
-rules.stet states the rules, listing.stet says which copy of a fragment each node is in, and
-spelling.stet gives the bytes.
+The proofs are about the HTML that one call of `render_page` or `render_part` returns, for any tree
+and either layout. That HTML has just your tree's tags, attributes, code, JSON and text, in order.
+The only changes are those below, a page's doctype, and the spare line feed that a `pre` or a
+`textarea` may need. rules.stet has the exact rules, and spelling.stet the exact bytes.
 
-| Rule | Proved | Only tested |
-|-|-|-|
-| Text stays text | Every text and value is escaped. Escaped text has no angle bracket or quote, and no ESC, which could switch a browser to another character set. It decodes to what was given, unless it had a NUL. The decoder is Stet's, with our own rule for a numbered reference such as ESC's. An attribute's name is a plain word. No `text` node is written in a `script`, a `style` or an `iframe`. An event handler or a `srcdoc` has to be `trusted`, and so does an address that `is_safe_address` refuses. | That text with a NUL reads back with U+FFFD in its place. Which addresses `is_safe_address` refuses. That a misspelled name, a name or code that isn't a literal, and code that could end its element all stop the build, which test/misuse.sh tries. |
-| A browser reads what was meant | In a part, Stet's model of a browser's tokenizer finds just the tags and attributes that were meant. That leaves out a part with a `script`, `iframe`, `textarea`, `noscript` or `title`, or with `_`, `.`, `:` or a capital in a name. So it leaves out most SVG, such as any with a `viewBox`. | The same for whole pages and those parts, by reading random pages back with a tokenizer. |
-| A browser keeps the tree | No link, button, form or label is inside another of its kind, and no table, list, heading or other block is inside a paragraph, at any depth. An `hr` in a `select` is the one exception. Only SVG's elements are inside an `svg`, those that HTML doesn't have are never outside one, and a `title` or a `desc` holds only text. | The rest of the table, which attributes an element takes, the order of children, the limits on depth and the paths. Short chains of tags and short lists of children are compared with a model of the standard, for what's accepted as well as what's refused. Those chains and random pages are compared with a model of a browser's tree building. |
-| Ids are unique | No two elements are written with the same id. | How an id is spelled, including that the page's are kept as they are, and that a repeated one is refused. |
-| Labels find their field | A label's `for` is written as the id of a field that was given that name in the same copy. A label outside every fragment may also name a field whose id is `on_page`. Every label names a field or holds one, and holds no other. | Telling that an `input` is hidden, and so isn't a field. |
-| References find their target | Each name in a reference is replaced by the id of an element that was given that name in the same copy, or in the page if it's `on_page`. The name in an address or a `url(#name)` is percent-decoded only if no id there is spelled that way. If it names no id either way, `#`, `#top` and an address that begins with `#/`, `#!` or `#:~:` are left as they are, except on a `use` or a gradient. Any other value is kept. | Which attributes are references or lists, which characters of an address a browser ignores, that the target of one of HTML's references is the right kind of element, and that a browser won't find another in its place. |
-| A browser can reach the target | If a `base` has an `href`, no other element is given an address that begins with `#`. A reference's target, or a field that a label holds, is only in a `noscript` if the referring element or the label is in the same one. A cell and its `headers` have the same nearest table. | Which attributes are addresses, and that a target within reach is accepted. |
-| A drawing keeps its own definitions | The two rules above cover a drawing's references, and each leads to the right kind of element. No element leads back to itself, by those references and by what each element holds. A `fill`, `stroke`, `clip-path` or `mask` has no backslash, and no `url(` in what's kept as it was given. | Reading such a value as a `url(#name)` and what follows it. Which element a loop is reported at, and that a drawing with no loop is accepted, are compared with a plain search. test/chain.sh times a chain of 50,000 groups. |
-| A data block carries its value | By Stet's grammar of JSON, a block's text is one JSON value, and so is what's written. The two have the same strings once escapes are decoded, and the same bytes outside them. What's written has no `<`, ESC or NUL, so it can't end the block. `data_block` makes a `script` that has the given text and a `type`. An accepted block has no `src`, and its type ends in `/json` or `+json`, before any parameters. | That a repeated name is refused, the limit on depth, and the rest of a type's spelling. That half a surrogate pair reads back as itself, since the grammar decodes any as U+FFFD. Random blocks are read back with a tokenizer, and test/large_json.sh times one with a million members. |
-| Indenting leaves text alone | A line is only broken at the edge of a block, or in the head. None is broken at any depth in an element that has text as a child, or is an `svg`, inline, preformatted, hidden, editable or `unindented`. Nor is one broken between `</body>` and `</html>` if the body is such an element, since a browser would move it inside. Compact HTML gets no breaks. | Which tags are inline, which `style` values stop an element counting as a block, and that lines are broken at all. |
-| Classes are merged | An element's lists of one name are written as one, which has each of their words once, in the order they first appear. A NUL counts as U+FFFD, and no two of the words are written alike. | That `class` is such a list. |
+These gaps apply to every rule:
+- **That a good page is accepted is only tested,** and so are the path and reason of a refusal. The
+  proofs say nothing of a call that fails or panics.
+- **Building the tree is only tested,** by calls such as `element`, `fragment`, `flag` and
+  `trusted`. So is looking an attribute up by its name. But `with_class` and `unindented` are proved
+  never to panic, if the stack has room for 4,096 levels.
+- **The package's knowledge of HTML is only tested.** That includes which tags are inline or have no
+  end tag, which attributes an element takes, and which of them are references, addresses or lists.
+  The tables and their tests were written without a copy of the standard, and no real browser has
+  been tried.
+- **The proofs know nothing of your style sheets or scripts.**
 
-The proofs stop in three places:
-- They say nothing of a call that fails or panics. That a good page is accepted is only tested.
-  Indexes and sums that aren't proved safe are checked at run time.
-- They begin at the finished tree. The calls that build it, such as `element`, `flag`, `trusted`,
-  `with_class` and `unindented`, are only tested, and so is looking an attribute up by its name.
-  But `with_class` and `unindented` are proved never to panic, however deep the tree is, if the
-  stack has room for 4,096 levels, and the table says what's proved of `data_block`.
-- They know nothing of your style sheets or scripts.
+### Text stays text
+Proved:
+- Every text and attribute value is escaped. What's written for it has no angle bracket or quote,
+  and no ESC, which could switch a browser to another character set.
+- It decodes to what you gave, unless it had a NUL.
+- An attribute's name is a plain word.
+- No `text` node is in a `script`, a `style` or an `iframe`.
+- An event handler or a `srcdoc` has to be `trusted`. So does an `href`, `src`, `action`,
+  `formaction`, `cite`, `poster` or `data` whose address the package finds unsafe.
 
-The tables, and the tests' models of them, were written without a copy of the HTML standard at hand.
-No real browser has been tried.
+Only tested: which addresses it finds unsafe, such as a `javascript:` one. That a NUL reads back as
+U+FFFD. That the build stops at a misspelled name, at a name or code that isn't a literal, and at
+code that could end its element.
+
+### A browser reads the tags that you meant
+Proved, for simple parts only: Stet's model of how a browser reads HTML finds just your tags and
+attributes.
+
+Only tested: the same for any whole page, and for a part that has either of these:
+- a data block, `script`, `iframe`, `textarea`, `noscript` or `title`
+- a capital, `_`, `.` or `:` in the name of a tag or an attribute, as most SVG has in `viewBox`
+
+### A browser keeps your tree
+Proved:
+- No link, button, form or label is inside another of its kind, at any depth.
+- No table, list, heading or other block is inside a paragraph, apart from an `hr` in a `select`.
+- Only SVG's elements are inside an `svg`, and those that HTML doesn't have are never outside one.
+- A `title` or a `desc` holds only text.
+
+Only tested: every other rule on what may hold what, the order of children and the limits on depth.
+
+### Ids are unique
+Proved: no two elements are written with the same id.
+
+Only tested: how an id is spelled, that the page's own are written as you gave them, and that giving
+one twice is refused.
+
+### Labels find their field
+Proved:
+- A label's `for` leads to the field that has that id in the label's own copy of a fragment. A label
+  outside every fragment may also lead to a field whose id is `on_page`.
+- Every label names a field or holds one, and holds no other.
+
+Only tested: telling that an `input` is hidden, and so isn't a field.
+
+### References find their target
+Proved:
+- Each name in a reference leads to the element that was given that id in the same copy, or in the
+  page if the reference is `on_page`.
+- Other values are kept, apart from ids and merged lists.
+- The name in an address or a `url(#name)` is percent-decoded only if no id there is spelled so.
+- `#`, `#top` and an address that begins with `#/`, `#!` or `#:~:` are kept as they are if they name
+  no id. On a `use` or a gradient, they have to name one.
+- If a `base` has an `href`, no other element has an address that begins with `#`.
+- Nothing outside a `noscript` refers to an element inside it, or is the label of a field inside it.
+- A cell and its `headers` have the same nearest table.
+
+Only tested: reading the name from an address or a `url(#name)` as a browser would. That `form`,
+`list`, `headers`, `usemap` and `popovertarget` lead to the right kind of element. That a browser
+won't find another element in place of the target.
+
+### A drawing keeps its own definitions
+Proved:
+- A drawing's references follow the rules above, and each leads to the kind of element that's listed
+  under "Inline SVG".
+- No element leads back to itself, through those references and what each element holds.
+- A `fill`, `stroke`, `clip-path` or `mask` has no backslash, and no `url(` besides the `url(#name)`
+  that it may begin with.
+
+### A data block carries its value
+Proved:
+- The text that you gave is one JSON value, by Stet's grammar of JSON, and so is what's written.
+- The two have the same strings once escapes are decoded, and the same bytes outside the strings.
+- What's written has no `<`, ESC or NUL, so it can't end the block.
+- `data_block` makes a `script` that holds your text and has a `type`. An accepted block has no
+  `src`, and its type ends in `/json` or `+json`, before any parameters.
+
+Only tested: that a repeated name is refused, the limit on depth, and that half a surrogate pair
+reads back as itself. That a block keeps your attributes, its default type, and the rest of the rule
+for types.
+
+### Indenting leaves text alone
+Proved:
+- Compact HTML gets no line breaks. Indented HTML gets them only at the edge of a block, or in the
+  head.
+- None is added anywhere inside an element that has text as a child, or that's an `svg`, inline,
+  preformatted, hidden, editable or `unindented`.
+- If the `body` is such an element, none is added between `</body>` and `</html>` either, since a
+  browser would move it inside.
+
+Only tested: which `style` values stop an element counting as a block, and that lines are broken at
+all.
+
+### Classes are merged
+Proved: an element's class lists are written as one, which has each class once, in the order they
+first appear. The same goes for a list of references, such as `aria-describedby`. A NUL counts as
+U+FFFD.
