@@ -53,3 +53,53 @@ Each was tried, and could hurt a user. README.md or NOTES.md already names or al
   `href="/p#x"` and a block's `"@id":"#d"` are written as given, though their targets are renamed.
 - **Copies share a `name`.** Two copies of a radio group act as one, and so do two of a `details`.
 - **Indenting breaks lines between `li` elements,** even if a style sheet makes them inline.
+
+## 2027-01-07, a second look (8b5916e)
+Two more small bugs were found. Each gives wrong HTML without warning, but only on unlikely input.
+The code hasn't changed since the review above, so its bugs and gaps still stand.
+
+### What was tried
+This looked where that review didn't, through programs that took the package by `stet add`. There
+was still no browser, and no copy of the standards, so what a browser would do is from memory.
+- Against models written in Python, with no disagreement:
+  - every order of up to five children in a `table`, `dl`, `picture`, `hgroup`, `figure`, `details`,
+    `fieldset` or `video` (17,885 in all), given directly or through groups, slots and fragments
+  - 100,000 addresses with disguised schemes and hosts, each as a link's and as a script's
+  - the path to one planted fault, in 30,000 trees
+  - 50,000 awkward texts and values, read back from a `pre`, a `textarea` and others, in both layouts
+  - 40,000 drawings, each placed twice, of which 22,774 had a loop
+- A server that uses `markup.any_html`, with 16 callers at once and trees 4,090 and 300,000 nodes
+  deep. Every answer was the same as the others to its request, and the deeper tree was refused.
+- 18 shapes of page at sizes of 100,000 and 1,000,000, such as labels, `headers`, colliding ids and
+  a chain of gradients. All but one took under 7 s. That one is no real page: 100,000 buttons whose
+  `popovertarget` has 100,000 separate `class` attributes took over 20 s.
+- A release of a program that imports the package, and about 70 cases by hand.
+
+### Bugs
+1. **Indenting splits a word when a `style` sets `all` straight after a `}`.** The input is this
+   tree, given to `render_part` with `:indented`:
+   ```html
+   <div><b>un</b><div style="@media print { color: black } all: unset"><b>break</b></div><b>able</b></div>
+   ```
+   It should come back unchanged. CSS skips the at-rule up to its `}` and then reads `all: unset`,
+   so the inner `div` is inline, and the text is "unbreakable". NOTES.md says that an element whose
+   `style` sets `all` isn't a block, and SPEC.md rules out whitespace within running text. The
+   program put the inner `div` and each `b` beside it on a line of its own, which reads as
+   "un break able". With a `;` after the `}`, it's left alone.
+2. **A NUL in a map's `name` lets that map take another's place.** The input is a `map` with the
+   `name` `"m\0"`, then a `map` with the id `"m\u{fffd}"`, and then an `img` with the `usemap`
+   `"#m\u{fffd}"`. It should be refused. The NUL is written as U+FFFD, so a browser finds the first
+   map, and NOTES.md says that such a page is refused. The program returned
+   `<map name="m�"></map><map id="m�"></map><img usemap="#m�">`. Those same bytes are refused if
+   the `name` is given as `"m\u{fffd}"`.
+
+### More gaps for the owner to decide
+Each was tried, and README.md or NOTES.md allows each.
+- **More places where outside text needs no `trusted`,** and that README.md's list of where to keep
+  visitors' text out doesn't name: `//evil.test` as an `iframe`'s `src` or a button's `formaction`,
+  and `/uploads/` as a `base`'s `href`, which moves every script that has a relative address.
+- **A link to an id is respelled, even outside every fragment.** `href="#fn:1"` is written as
+  `#fn%3A1`, and the route `#/inbox` as `#%2Finbox` if the page has the id `/inbox`. A browser still
+  finds the element, but a script that reads the hash without decoding it doesn't.
+- **A `use` in a `clipPath` may lead to a `g`.** SVG only lets it lead to a shape or a `text` there,
+  so a browser ignores it, and what was to be clipped can vanish.
