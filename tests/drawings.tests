@@ -1,7 +1,7 @@
 // The references that a drawing is made from.
 
 import wellnested {
-  Attribute, AttributeName, Node, Tag, attribute, element, fragment, group, id, trusted,
+  Attribute, AttributeName, Node, Tag, attribute, element, fragment, group, id, slot, trusted,
 }
 import ./helpers { el, is_accepted, nest, outcome, page, page_outcome }
 
@@ -169,3 +169,36 @@ test "a url is refused if a browser wouldn't find its target" {
   expect outcome(group([shape, defining(:mask, "é"), element(:p, [id("%C3%A9")])]))
     == `p: a browser would find this in place of the element with the id "é"`
 }
+
+// Returns a drawing that's clipped by a `use` of an element of this kind.
+fn clipped_by(tag: Tag) -> Node {
+  el(:svg, [
+    element(tag, [id("t")]),
+    element(:clipPath, [id("c")], [element(:use, [attribute("href", "#t")])]),
+    element(:rect, [attribute("clip-path", "url(#c)")]),
+  ])
+}
+
+const wrong_kind = `the attribute href can't refer to "t", which is the wrong kind of element`
+
+test "a use in a clip has to lead straight to a shape or a text" {
+  expect outcome(clipped_by(:circle))
+    == `<svg><circle id="t"></circle><clipPath id="c"><use href="#t"></use></clipPath><rect clip-path="url(#c)"></rect></svg>`
+  expect is_accepted(clipped_by(:text))
+  expect outcome(clipped_by(each<Tag>(:g, :symbol, :svg, :use)))
+    == "svg > clipPath > use: {wrong_kind}"
+}
+
+test "a fragment or a slot doesn't take a use out of its clip, and a mask isn't a clip" {
+  target = element(:g, [id("t")])
+  reuse = element(:use, [attribute("href", "#t").on_page()])
+  cut = fragment("cut", [reuse])
+  expect outcome(el(:svg, [target, el(:clipPath, [cut])]))
+    == "svg > clipPath > cut() > use: {wrong_kind}"
+  expect outcome(el(:svg, [target, fragment("f", [el(:clipPath, [group([slot([reuse])])])])]))
+    == "svg > f() > clipPath > #slot > use: {wrong_kind}"
+  expect outcome(el(:svg, [target, el(:mask, [cut])]))
+    == `<svg><g id="t"></g><mask><use href="#t"></use></mask></svg>`
+}
+
+expect is_accepted(nest([:svg, :clipPath], [element(:use, [attribute("href", "/i.svg#t")])]))
