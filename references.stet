@@ -179,6 +179,8 @@ spec fn draws_with(outline: Outline, at: Size, attribute: Attribute, found: Size
 
 // Whether `found` is the kind of element that this attribute needs, if it's one of a drawing's.
 spec fn can_draw_with(outline: Outline, at: Size, attribute: Str, found: Size) -> Bool {
+  require at < outline.items.size
+
   if attribute == "clip-path" { return outline.has_tag(found, :clipPath) }
   if attribute == "mask" { return outline.has_tag(found, :mask) }
   if attribute is "fill" | "stroke" or (attribute == "href" and has_gradient_at(outline, at)) {
@@ -187,8 +189,12 @@ spec fn can_draw_with(outline: Outline, at: Size, attribute: Str, found: Size) -
 
   if attribute != "href" or not outline.has_tag(at, :use) { return true }
   :element(used) = outline.items.get(found)?.content else return false
-  used.tag is :path | :rect | :circle | :ellipse | :line | :polyline | :polygon | :text | :g
-    | :symbol | :svg | :use
+
+  // A clip is made of outlines, and only a shape or a text has one of its own.
+  has_outline =
+    used.tag is :path | :rect | :circle | :ellipse | :line | :polyline | :polygon | :text
+  is_in_clip = outline.has_tag(outline.items[at].parent, :clipPath)
+  has_outline or (not is_in_clip and used.tag is :g | :symbol | :svg | :use)
 }
 
 spec fn has_gradient_at(outline: Outline, at: Size) -> Bool {

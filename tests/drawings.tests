@@ -73,6 +73,8 @@ test "an href follows its own copy's id, if a browser can reach it" {
 test "an href has to lead to the right kind of element" {
   expect kinds_for(pointing(:use, "#x"))
     == "circle ellipse g line path polygon polyline rect svg symbol text use"
+  expect kinds_for(nest([:svg, :clipPath], [element(:use, [attribute("href", "#x")])]))
+    == "circle ellipse line path polygon polyline rect text"
   expect kinds_for(pointing(:linearGradient, "#x")) == "linearGradient radialGradient"
   expect kinds_for(pointing(:radialGradient, "#x")) == "linearGradient radialGradient"
 }
