@@ -82,6 +82,7 @@ fn logo() -> Node {
 | A `clip-path` of `url(#name)` | A `clipPath` |
 | A `mask` of `url(#name)` | A `mask` |
 | The `href="#name"` of a `use` | A shape, `text`, `g`, `symbol`, `svg` or `use` |
+| The same, if the `use` is a child of a `clipPath` | A shape or `text` |
 
 A name is found as a link's is, so mark the attribute `on_page` to use a symbol of the page's. The
 target may come later, or be in another `svg`. A drawing whose references lead back to itself is

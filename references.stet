@@ -461,7 +461,7 @@ fn target(outline: Outline, ids: Ids, at: Size, attribute: Attribute, name: Str)
   is_suitable = if is_label_for {
     is_field(element)
   } else {
-    suits(attribute.name.text, outline.tag(at), element)
+    suits(attribute.name.text, outline.tag(at), outline.tag(outline.items[at].parent), element)
   }
 
   if not is_suitable {
@@ -482,20 +482,23 @@ fn target(outline: Outline, ids: Ids, at: Size, attribute: Attribute, name: Str)
 }
 
 // A browser ignores these references if they lead to any other kind of element.
-table suits(attribute: Str, referrer: Tag?, target: Element) -> Bool {
-  "form"             | _                     | _ => target.tag is :form
-  "list"             | _                     | _ => target.tag is :datalist
-  "headers"          | _                     | _ => target.tag is :th | :td
-  "usemap"           | _                     | _ => target.tag is :map
-  "popovertarget"    | _                     | _ => target.has("popover")
-  "fill" or "stroke" | _                     | _ => target.tag.is_gradient()
-  "clip-path"        | _                     | _ => target.tag is :clipPath
-  "mask"             | _                     | _ => target.tag is :mask
-  "href"             | some(:use)            | _ => is_reusable(target.tag)
-  "href"             | some(:linearGradient) | _ => target.tag.is_gradient()
-  "href"             | some(:radialGradient) | _ => target.tag.is_gradient()
-  _                  | _                     | _ => true
+table suits(attribute: Str, referrer: Tag?, parent: Tag?, target: Element) -> Bool {
+  "form"             | _                     | _               | _ => target.tag is :form
+  "list"             | _                     | _               | _ => target.tag is :datalist
+  "headers"          | _                     | _               | _ => target.tag is :th | :td
+  "usemap"           | _                     | _               | _ => target.tag is :map
+  "popovertarget"    | _                     | _               | _ => target.has("popover")
+  "fill" or "stroke" | _                     | _               | _ => target.tag.is_gradient()
+  "clip-path"        | _                     | _               | _ => target.tag is :clipPath
+  "mask"             | _                     | _               | _ => target.tag is :mask
+  "href"             | some(:use)            | some(:clipPath) | _ => can_clip(target.tag)
+  "href"             | some(:use)            | _               | _ => is_reusable(target.tag)
+  "href"             | some(:linearGradient) | _               | _ => target.tag.is_gradient()
+  "href"             | some(:radialGradient) | _               | _ => target.tag.is_gradient()
+  _                  | _                     | _               | _ => true
 }
+
+fn can_clip(tag: Tag) -> Bool { tag.is_shape() or tag is :text }
 
 fn is_reusable(tag: Tag) -> Bool { tag.is_shape() or tag is :text | :g | :symbol | :svg | :use }
 
