@@ -90,3 +90,28 @@ expect page_outcome(text("x")) == "#text: a page has to be one html element"
 test "a browser keeps the shape of any page that's accepted" (seed: u64) {
   expect browser.keeps_page(render_page(grown_page(seed)))
 }
+
+test "a summary may hold a linked heading, but no other block" {
+  linked = element(:a, [attribute("href", "/")], [el(:h2, [text("x")])])
+  expect render_part(nest([:details, :summary], [linked]), :indented) == """
+    <details>
+      <summary><a href="/"><h2>x</h2></a></summary>
+    </details>
+    """
+  expect outcome(nest([:details, :summary, :a, :p]))
+    == "details > summary > a > p: this isn't allowed in summary"
+  expect outcome(nest([:details, :summary, :span], [linked]))
+    == "details > summary > span > a > h2: this isn't allowed in span"
+}
+
+test "a legend or a summary may hold an hgroup" {
+  headings = el(:hgroup, [el(:h2, [text("x")]), el(:p, [text("y")])])
+  expect outcome(nest([:fieldset, :legend], [headings]))
+    == "<fieldset><legend><hgroup><h2>x</h2><p>y</p></hgroup></legend></fieldset>"
+
+  around = each<List<Tag>>([:fieldset, :legend], [:details, :summary])
+  expect is_accepted(nest(around, [each(headings, el(:ins, [headings]))]))
+  expect outcome(nest(around, [nest([:ins, :hgroup])])).ends_with("hgroup: this needs a heading")
+  expect outcome(nest([:address], [nest(around, [el(:ins, [headings])])]))
+    .ends_with("hgroup: this isn't allowed in address")
+}
