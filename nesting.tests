@@ -34,6 +34,8 @@ test "a short chain is accepted just if the standard allows it, and a browser th
     [:html, :head],
     [:html, :body],
     [:html, :body, :table, :tbody],
+    [:html, :body, :details, :summary],
+    [:html, :body, :fieldset, :legend],
     [:html, :body, :svg],
     [:html, :body, :svg, :a],
   ]

@@ -25,21 +25,23 @@ const takes_phrasing = set_of("""
   p pre progress q rt ruby s samp small span strong sub summary sup time u var
   """)
 
+// The standard's "phrasing content, optionally intermixed with heading content".
+const also_takes_headings = set_of("legend summary")
+
 const takes_only_text = set_of("desc option rp textarea title")
 const transparent = set_of("a audio canvas del ins map noscript object video")
 const interactive = set_of("a button details embed iframe input label select textarea")
-const headings = set_of("h1 h2 h3 h4 h5 h6")
+const heading_content = set_of("h1 h2 h3 h4 h5 h6 hgroup")
 const sections = set_of("article aside nav section")
 
-// The package leaves out a `tr` in a `table`, phrasing in a `datalist`, an `hgroup` in a `summary`
-// or a `legend`, and the rich contents of a `select`.
+// The package leaves out a `tr` in a `table`, phrasing in a `datalist`, and the rich contents of
+// a `select`.
 table named_children(parent: Str) -> Str {
   "html"                        => "head body"
   "head"                        => "base link meta noscript script style title"
   "menu" or "ol" or "ul"        => "li script"
   "dl"                          => "dd div dt script"
   "hgroup"                      => "h1 h2 h3 h4 h5 h6 p script"
-  "legend" or "summary"         => "h1 h2 h3 h4 h5 h6"
   "details"                     => "summary"
   "fieldset"                    => "legend"
   "figure"                      => "figcaption"
@@ -79,6 +81,7 @@ pub fn allows_element(open: [Text], name: Str) -> Bool {
 
   host = host_of(open)
   if takes_flow.has(host) { return phrasing.has(name) or other_flow.has(name) }
+  if also_takes_headings.has(host) and heading_content.has(name) { return true }
   takes_phrasing.has(host) and phrasing.has(name)
 }
 
@@ -99,7 +102,7 @@ fn host_of(open: [Text]) -> Text {
 fn rules_out(ancestor: Str, name: Str) -> Bool {
   if name == "main" { return ancestor is not "html" | "body" | "div" | "form" }
 
-  is_structure = headings.has(name) or sections.has(name) or name is "hgroup" | "header" | "footer"
+  is_structure = heading_content.has(name) or sections.has(name) or name is "header" | "footer"
   match ancestor {
     "a" | "button" => interactive.has(name)
     "address" => is_structure or name == "address"
