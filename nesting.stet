@@ -183,7 +183,7 @@ fn element_refusal(ancestors: [Tag], element: Element) -> Reason? {
 
   tag = element.tag
   host = host_of(ancestors) else return if tag is :html { none } else { :not_a_page }
-  if not is_named_part(ancestors, tag) and not admits(host.holds, element) {
+  if not is_named_part(ancestors, tag) and not admits(host, element) {
     return :not_allowed_in(host.tag)
   }
 
@@ -207,12 +207,13 @@ fn host_of(ancestors: [Tag]) -> Host? {
   Host { tag, holds: if is_term_group { :parts } else { tag.holds } }
 }
 
-fn admits(holds: Contents, element: Element) -> Bool {
+fn admits(host: Host, element: Element) -> Bool {
   is_microdata = element.tag is :meta and element.has("itemprop")
   category: Category = if is_microdata { :phrasing } else { element.tag.category }
   match category {
-    :phrasing => holds is :phrasing | :flow
-    :block => holds is :flow
+    :phrasing => host.holds is :phrasing | :flow
+    :block =>
+      host.holds is :flow or (host.tag.also_holds_headings() and element.tag.is_heading_content())
     :part => false
   }
 }

@@ -2,7 +2,8 @@
 
 // Where an element may stand.
 // - `phrasing`: in running text, and wherever a block may.
-// - `block`: only in an element that holds flow content.
+// - `block`: only in an element that holds flow content. A heading or an `hgroup` may also be in a
+//   `summary` or a `legend`.
 // - `part`: only in the parents that name it, as a list names `li`.
 pub type Category = phrasing | block | part
 
@@ -152,6 +153,11 @@ pub table Tag    | category: Category | holds: Contents {
 
 internal fn Tag.is_heading(self) -> Bool { self is :h1 | :h2 | :h3 | :h4 | :h5 | :h6 }
 
+internal fn Tag.is_heading_content(self) -> Bool { @is_heading() or self is :hgroup }
+
+// Unlike a part, such a heading may be inside a transparent element.
+internal fn Tag.also_holds_headings(self) -> Bool { self is :summary | :legend }
+
 internal fn Tag.is_section(self) -> Bool { self is :article | :aside | :nav | :section }
 
 internal fn Tag.is_shape(self) -> Bool {
@@ -177,25 +183,25 @@ internal fn Tag.is_always_svg(self) -> Bool {
 // table's follow the HTML standard, except that a `tr` or a `col` isn't a part of a `table`, since
 // a browser would put another element between the two.
 internal table names_part(parent: Tag, child: Tag) -> Bool {
-  :html                          | :head or :body                         => true
-  :head                          | :title or :base or :meta or :link or :style or :script or :noscript => true
-  :ul or :ol or :menu            | :li or :script                         => true
-  :dl                            | :dt or :dd or :div or :script          => true
-  :table                         | :caption or :colgroup or :thead or :tbody or :tfoot or :script => true
-  :colgroup                      | :col                                   => true
-  :thead or :tbody or :tfoot     | :tr or :script                         => true
-  :tr                            | :td or :th or :script                  => true
-  :select                        | :option or :optgroup or :hr or :script => true
-  :optgroup or :datalist         | :option or :script                     => true
-  :picture                       | :source or :img or :script             => true
-  :audio or :video               | :source or :track                      => true
-  :ruby                          | :rt or :rp                             => true
-  :details                       | :summary                               => true
-  :fieldset                      | :legend                                => true
-  :figure                        | :figcaption                            => true
-  :hgroup                        | :p or :script                          => true
-  :hgroup or :summary or :legend | _                                      => child.is_heading()
-  _                              | _                                      => parent.is_always_svg() and names_svg_part(parent, child)
+  :html                      | :head or :body                         => true
+  :head                      | :title or :base or :meta or :link or :style or :script or :noscript => true
+  :ul or :ol or :menu        | :li or :script                         => true
+  :dl                        | :dt or :dd or :div or :script          => true
+  :table                     | :caption or :colgroup or :thead or :tbody or :tfoot or :script => true
+  :colgroup                  | :col                                   => true
+  :thead or :tbody or :tfoot | :tr or :script                         => true
+  :tr                        | :td or :th or :script                  => true
+  :select                    | :option or :optgroup or :hr or :script => true
+  :optgroup or :datalist     | :option or :script                     => true
+  :picture                   | :source or :img or :script             => true
+  :audio or :video           | :source or :track                      => true
+  :ruby                      | :rt or :rp                             => true
+  :details                   | :summary                               => true
+  :fieldset                  | :legend                                => true
+  :figure                    | :figcaption                            => true
+  :hgroup                    | :p or :script                          => true
+  :hgroup                    | _                                      => child.is_heading()
+  _                          | _                                      => parent.is_always_svg() and names_svg_part(parent, child)
 }
 
 // The elements that may not be inside another at any depth.
@@ -206,7 +212,7 @@ internal table excludes(ancestor: Tag, tag: Tag) -> Bool {
   :caption               | :table                                   => true
   :header or :footer or :address or :dt or :th | :header or :footer => true
   :address               | :address                                 => true
-  :address or :dt or :th | _                                        => tag.is_heading() or tag.is_section() or tag is :hgroup
+  :address or :dt or :th | _                                        => tag.is_heading_content() or tag.is_section()
   _                      | _                                        => false
 }
 
