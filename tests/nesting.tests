@@ -1,5 +1,5 @@
 import wellnested {
-  Problem, Step, Tag, attribute, element, flag, group, render_page, render_part, text,
+  Problem, Step, Tag, attribute, element, flag, group, id, render_page, render_part, text,
 }
 import ./browser
 import ./growing { grown_page }
@@ -114,4 +114,30 @@ test "a legend or a summary may hold an hgroup" {
   expect outcome(nest(around, [nest([:ins, :hgroup])])).ends_with("hgroup: this needs a heading")
   expect outcome(nest([:address], [nest(around, [el(:ins, [headings])])]))
     .ends_with("hgroup: this isn't allowed in address")
+}
+
+test "a datalist may hold a fallback select" {
+  choice = nest([:select, :option], [text("Cat")])
+  fallback = element(:datalist, [id("l")], [el(:label, [text("or pick "), choice])])
+  expect outcome(group([element(:input, [attribute("list", "l")]), fallback]))
+    == `<input list="l"><datalist id="l"><label>or pick <select><option>Cat</option></select></label></datalist>`
+  expect outcome(nest([:datalist, :div])) == "datalist > div: this isn't allowed in datalist"
+}
+
+test "the rules for links and labels apply inside a datalist" {
+  expect outcome(element(:a, [attribute("href", "/")], [nest([:datalist, :select])]))
+    == "a > datalist > select: this isn't allowed in a"
+  expect outcome(el(:label, [el(:input), nest([:datalist, :select])]))
+    == "label > datalist > select: the label around this is for another field"
+}
+
+test "a datalist that has an option refuses its first other child, before any later problem" {
+  for children in [[el(:b), el(:option)], [el(:option), el(:b)], [nest([:b, :p]), el(:option)]] {
+    expect outcome(group([el(:datalist, children), el(:li)]))
+      == "datalist > b: this isn't allowed in datalist"
+  }
+
+  expect outcome(el(:datalist, [nest([:option, :i]), el(:b)]))
+    == "datalist > option > i: this isn't allowed in option"
+  expect is_accepted(el(:datalist, [el(:b), nest([:datalist, :option]), el(:b)]))
 }
