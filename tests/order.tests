@@ -1,4 +1,4 @@
-import wellnested { Node, Tag, group, text }
+import wellnested { Node, Tag, fragment, group, text }
 import ./helpers { el, is_accepted, nest, outcome, page, page_outcome }
 
 fn holding(parent: Tag, children: [Tag]) -> Node { el(parent, children.map(tag => el(tag))) }
@@ -81,6 +81,7 @@ table content_models(parent: Tag) -> List<Text> {
   :fieldset        => ["legend? p/#*"]
   :figure          => ["figcaption? p/#*", "p/#* figcaption"]
   :audio or :video => ["source* track* p/#*"]
+  :datalist        => ["option*", "b/select/#*"]
   else             => []
 }
 
@@ -120,7 +121,18 @@ test "a short list of children is accepted just if the standard allows its order
     (:figure, "figcaption p #"),
     (:audio, "source track p #"),
     (:video, "source track p #"),
+    (:datalist, "option script b select p #"),
   )
 
   try_orders(parent, choices, "", 4)
+}
+
+test "beside an option, the first child that's neither an option nor a script is at fault" {
+  names = List.filled_by(3, _ => each("option", "script", "b", "div", "#text"))
+  stray = names.first_where(name => name is not "option" | "script") else return
+  children = names.map(name => child_named(name))
+  option = fragment("f", [el(:option)])
+  for list in [el(:datalist, [option, group(children)]), el(:datalist, [group(children), option])] {
+    expect outcome(list) == "datalist > {stray}: this isn't allowed in datalist"
+  }
 }

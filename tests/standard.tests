@@ -21,8 +21,8 @@ const takes_flow = set_of("""
   """)
 
 const takes_phrasing = set_of("""
-  abbr b bdi bdo button cite code data dfn em h1 h2 h3 h4 h5 h6 i kbd label legend mark meter output
-  p pre progress q rt ruby s samp small span strong sub summary sup time u var
+  abbr b bdi bdo button cite code data datalist dfn em h1 h2 h3 h4 h5 h6 i kbd label legend mark
+  meter output p pre progress q rt ruby s samp small span strong sub summary sup time u var
   """)
 
 // The standard's "phrasing content, optionally intermixed with heading content".
@@ -34,8 +34,8 @@ const interactive = set_of("a button details embed iframe input label select tex
 const heading_content = set_of("h1 h2 h3 h4 h5 h6 hgroup")
 const sections = set_of("article aside nav section")
 
-// The package leaves out a `tr` in a `table`, phrasing in a `datalist`, and the rich contents of
-// a `select`.
+// The package leaves out a `tr` in a `table`, and the rich contents of a `select`. Leave out
+// nothing here that README.md doesn't list under "Limits".
 table named_children(parent: Str) -> Str {
   "html"                        => "head body"
   "head"                        => "base link meta noscript script style title"
