@@ -131,6 +131,7 @@ internal fn check_nesting(outline: Outline) fails Problem {
     has_no_known_misnesting(outline) and has_no_stray_svg(outline) and keeps_text_apart(outline)
   }
 
+  option_lists = datalists_with_options(outline)
   var around = OpenElements { tags: if outline.whole is :page { [] } else { [:html, :body] } }
   for at, item in outline.items {
     // A part's `body` is never closed, so nothing at its top is in an SVG element.
@@ -152,6 +153,10 @@ internal fn check_nesting(outline: Outline) fails Problem {
     invariant every done in 0..at { has_svg_host(outline, done) }
 
     if item.content is :top { continue }
+    if option_lists.has(item.parent) and outline.tag(at) is not some(:option | :script) {
+      fail outline.problem(at, :not_allowed_in(:datalist))
+    }
+
     prove item.parent == 0 or agree(item.parent, outline.items[item.parent], at, item)
     around.close_to(item.depth)
     prove around.tags.size == item.depth
@@ -166,6 +171,19 @@ internal fn check_nesting(outline: Outline) fails Problem {
   }
 
   proof hosts_lead_to_svg(outline, outline.items.size)
+}
+
+// A `datalist` holds either options and scripts, or phrasing. Returns the positions of those that
+// have an option as a child.
+fn datalists_with_options(outline: Outline) -> Set<Size> {
+  var found = Set<Size>()
+  for at, item in outline.items {
+    if outline.tag(at) is some(:option) and outline.tag(item.parent) is some(:datalist) {
+      found.add(item.parent)
+    }
+  }
+
+  found
 }
 
 // Even empty text is refused where text can't go, so that the answer doesn't depend on the data.

@@ -39,7 +39,7 @@ pub table Tag    | category: Category | holds: Contents {
   col            | :part              | :void
   colgroup       | :part              | :parts
   data           | :phrasing          | :phrasing
-  datalist       | :phrasing          | :parts
+  datalist       | :phrasing          | :phrasing
   dd             | :part              | :flow
   del            | :phrasing          | :transparent
   details        | :block             | :flow
