@@ -23,8 +23,10 @@ None.
 - In a path, `p[2]` is its parent's second `p`, `card()` is a fragment, and groups don't appear.
 - Elements nest at most 512 deep, counting `html` and `body`, since browsers flatten anything
   deeper. Nodes of every kind nest at most 4,096 deep.
-- The table follows the HTML standard's content models, and is stricter where a browser would add
-  something: a `tr` needs its `tbody`. Two `main` elements are accepted, as a browser keeps them.
+- A `summary` or a `legend` may hold a heading or an `hgroup`, directly or inside elements that hold
+  what their parent may, such as `a` and `ins`. It holds no other block.
+- A `datalist` holds what a `span` may, unless it has an `option` as a child. Then its first child
+  that isn't an `option` or a `script` is refused, as a problem with nesting.
 - Text is refused where none may go, as in a `ul`, even if it's empty or blank.
 - `html` needs its `head` and `body`, `head` its `title`, `details` its `summary`, `picture` its
   `img`, `hgroup` its heading, and a `dt` its `dd`. No attribute is required.

@@ -120,8 +120,22 @@ most 100 deep, and has to be under 1 GiB. Anything else is refused as `invalid_j
   patterns, images, animation, `foreignObject`, scripts or style sheets.
 - A `url(#name)` in a `style` or a style sheet isn't read or rewritten, so it doesn't follow a
   copy's id, and a loop through it isn't found. Use the attribute, or an id of the page's.
-- The table follows the HTML standard, but a `tr` needs its `tbody`, and two `main` elements are
-  accepted.
+- The table follows the HTML standard, apart from these known differences. It refuses more here:
+  - A `select` holds only `option`, `optgroup`, `hr` and `script`, an `optgroup` only `option` and
+    `script`, and an `option` only text. The standard's richer contents, such as a `button` in a
+    `select` or an `img` in an `option`, are refused, and there's no `selectedcontent`.
+  - A `tr` needs its `tbody`, and a `head` always needs its `title`.
+  - Blank text is refused wherever other text is, as between the items of a list.
+  - An `a` can't be in a `button`, even if it has no `href`.
+  - An SVG element holds only what's listed under "Inline SVG".
+
+  And it accepts more here:
+  - A page may have two `main` elements, and a `main` may be in a `form` that has a name.
+  - A `ruby` may have its text, `rt` and `rp` in any order and number, and be nested to any depth.
+  - A `canvas` may hold any interactive element, and a `title` or an `option` may be empty.
+  - A `link` may be in the `body` whatever its `rel` is.
+  - An element's attributes don't narrow what it holds. So a `video` with a `src` may hold a
+    `source`, a `colgroup` with a `span` a `col`, and a `time` with no `datetime` an element.
 - An attribute's value is only checked for ids and unsafe addresses, and the addresses in a
   `srcset`, an `imagesrcset` or a `ping` aren't checked. So keep visitors' text out of those,
   `style`, the address of a script, a style sheet or a `use`, a refresh in a `meta`, a `mask` (where

@@ -34,8 +34,8 @@ const interactive = set_of("a button details embed iframe input label select tex
 const heading_content = set_of("h1 h2 h3 h4 h5 h6 hgroup")
 const sections = set_of("article aside nav section")
 
-// The package leaves out a `tr` in a `table`, and the rich contents of a `select`. Leave out
-// nothing here that README.md doesn't list under "Limits".
+// The package leaves out a `tr` in a `table`, and the rich contents of a `select`. This model may
+// differ from the standard only where README.md says so, under "Limits".
 table named_children(parent: Str) -> Str {
   "html"                        => "head body"
   "head"                        => "base link meta noscript script style title"
