@@ -105,6 +105,24 @@ test "a style that changes the flow is noticed, however CSS lets it be written" 
 
 expect not is_left_alone(element(:div, [attribute("style", "font-size: small")], [el(:p)]))
 
+fn split_word(style: Str) -> Node {
+  middle = element(:div, [attribute("style", style)], [el(:b, [text("break")])])
+  el(:div, [el(:b, [text("un")]), middle, el(:b, [text("able")])])
+}
+
+test "an element whose style has a brace doesn't count as a block" {
+  style = each(`@media print { color: black } all: unset`, `@x{}ALL :initial`, `--x: {a}`, `{`, `}`)
+  expect render_part(split_word(style), :indented)
+    == "<div><b>un</b><div style=\"{style}\"><b>break</b></div><b>able</b></div>"
+  expect render_part(split_word("color: red"), :indented) == """
+    <div>
+      <b>un</b>
+      <div style="color: red"><b>break</b></div>
+      <b>able</b>
+    </div>
+    """
+}
+
 test "a block that may keep its whitespace is left alone" {
   inner = [nest([:div, :p])]
   expect is_left_alone(element(:div, [attribute("style", "white-space: pre")], inner))
