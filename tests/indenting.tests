@@ -103,6 +103,36 @@ test "a style that changes the flow is noticed, however CSS lets it be written" 
   }
 }
 
+// What CSS reads or skips as one item of a style, so that a declaration may begin straight after.
+// An at-rule or a nested rule ends with its block, and a browser recovers from what it can't read.
+const style_items: List<Text> = [
+  ";",
+  "color: red;",
+  "nonsense;",
+  `content: "a;b:}";`,
+  `--x: {a;b:c};`,
+  "grid-area: [a;b];",
+  "@import 'a:b';",
+  `@x{}`,
+  `@media (width: 1px) { color: black; }`,
+  `@layer a { @layer b { top: 0 } }`,
+  `b { color: red }`,
+  `&:hover{}`,
+]
+
+test "a declaration is noticed after any items that CSS lets come before it" {
+  declaration = each(Declaration.all)
+  for first in style_items {
+    for second in style_items {
+      for gap in ["", "\n"] {
+        style = "{first}{gap}{second}{gap}{declaration.property}:{declaration.value}"
+        block = element(:div, [attribute("style", style)], [el(:p)])
+        expect (style, is_left_alone(el(:div, [el(:b), block, el(:b)]))) == (style, true)
+      }
+    }
+  }
+}
+
 expect not is_left_alone(element(:div, [attribute("style", "font-size: small")], [el(:p)]))
 
 fn split_word(style: Str) -> Node {
