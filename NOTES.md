@@ -70,7 +70,7 @@ None.
 - Indenting is by two spaces, with no line break at the end. It leaves alone all that's below an
   element with text as a child. A `dialog` doesn't count as a block, and nor does an element with
   `hidden`, `popover` or `contenteditable`, or whose `style` mentions `white-space`, `display`,
-  `float`, `position` or `user-modify`, sets `all`, or has a comment or a backslash.
+  `float`, `position` or `user-modify`, sets `all`, or has a comment, a backslash, a `{` or a `}`.
 - Indenting doesn't read style sheets, even the page's own.
 - Every SVG element but `title` and `desc` takes the attributes for painting and text, as in the SVG
   standard. HTML's other global attributes, such as `hidden` and `title`, are refused in SVG, even

@@ -189,6 +189,9 @@ fn may_change_flow(style: Str) -> Bool {
   // An escape or a comment could hide any name from the search below.
   if style.has('\\') or style.contains("/*") { return true }
 
+  // A declaration can follow a rule's braces with no semicolon.
+  if style.has('{') or style.has('}') { return true }
+
   lower = style.lower_ascii()
   ["white-space", "display", "float", "position", "user-modify"].any(name => lower.contains(name))
     or lower.split(';').any(declaration => declaration.cut(':').0.trim() == "all")
