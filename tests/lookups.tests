@@ -3,7 +3,7 @@
 
 import html
 import wellnested { Node, attribute, element, fragment, group, id, is_safe_link, render_part, text }
-import ./helpers { outcome }
+import ./helpers { is_accepted, outcome }
 
 test "a link isn't taken to an id that's spelled like its encoded name" {
   link = element(:a, [attribute("href", "#a:b")])
@@ -18,6 +18,15 @@ test "an image isn't given an earlier map that has its map's id as a name" {
   ]
   expect outcome(group([fragment("f", mapped), group(mapped)]))
     == `f() > map: a browser would find this in place of the element with the id "m"`
+}
+
+test "a NUL in a map's name counts as the U+FFFD that it's written as" {
+  named = element(:map, [attribute("name", each("m\0", "m\u{fffd}"))])
+  meant = element(:map, [id("m\u{fffd}")])
+  image = element(:img, [attribute("usemap", "#m\u{fffd}")])
+  expect outcome(group([named, meant, image]))
+    == "map: a browser would find this in place of the element with the id \"m\u{fffd}\""
+  expect is_accepted(group([meant, named, image]))
 }
 
 // The standard's "indicated part": an id as the address spells it, or else as that decodes.
