@@ -94,6 +94,21 @@ test "a page is accepted just if a browser follows its references to what was me
   check_together(piece, other)
 }
 
+test "a name takes an id's place just if the two read alike in the HTML, whatever they have" {
+  // Only ASCII is ever written as something else. The rest are what it may be mistaken for.
+  var endings = List.filled_by(128, code => "{Char(u8(code))}")
+  endings.extend(["", "\u{fffd}", "\0\0", "\u{fffd}\0", "\u{fffd}\u{fffd}", "&amp;", "&#27;"])
+
+  meant = "m" + each(endings.filter(ending => ending.bytes.all(c => c > ' ')))
+  target = element(:map, [id(meant), attribute("title", "meant")])
+  piece = group([element(:img, [attribute("usemap", "#{meant}")]), target])
+  for ending in endings {
+    other = element(:map, [attribute("name", "m{ending}")])
+    check_together(other, piece)
+    check_together(piece, other)
+  }
+}
+
 fn link_to(address: Str, take children: List<Node> = []) -> Node {
   element(:a, [attribute("href", address)], children)
 }
