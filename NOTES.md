@@ -61,7 +61,7 @@ None.
   The name in a `use`, a gradient or a `url(#name)` is found in the same way, but has to be an id.
 - A page is refused if a browser would find another element in place of a target: an earlier `map`
   whose `name` is the id that a `usemap` means, or an id that's the percent-encoded target of an
-  address or a `url(#name)`.
+  address or a `url(#name)`. A NUL in that `name` counts as U+FFFD.
 - Only what's inside a `noscript` may refer to an element in it, or be the label of a field in it.
   A reference may lead out of a `noscript`, or to the `noscript` itself.
 - A cell and each of its `headers` have to have the same nearest table.

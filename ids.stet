@@ -8,7 +8,8 @@ import ./outline { Outline, page_scope }
 import ./problems { Problem }
 
 // Elements are identified by their positions in the outline. `by_map_name` has the first `map` with
-// each `name` attribute, which a browser takes for an id.
+// each `name` attribute, which a browser takes for an id. Its keys are the names as a browser reads
+// them, with U+FFFD for a NUL.
 internal type Ids {
   by_element: Map<Size, Text> = Map(),
   by_id: Map<Text, Size> = Map(),
@@ -95,7 +96,7 @@ internal fn Ids.assign(outline: Outline) -> Ids fails Problem {
     if item.content is :element(element)
         and element.tag is :map
         and element.get("name") is some(name) {
-      _ = ids.by_map_name.get_or_insert(name, at)
+      _ = ids.by_map_name.get_or_insert(name.replace("\0", "\u{fffd}"), at)
     }
   }
 
