@@ -67,13 +67,14 @@ internal fn check_json(outline: Outline) fails Problem {
 }
 
 // Returns what's wrong with a text, in words that follow its name, as in "must be JSON, but is
-// empty".
-fn fault_in(text: Str) -> Text? {
+// empty". Tests pass a smaller `max_bytes`.
+fn fault_in(text: Str, max_bytes: Int = json.max_size) -> Text? {
   claim if result is none { grammar.is_valid(text.bytes) }
 
-  _ = json.parse_with(text, strict) catch error {
+  options = json.Options { ..strict, max_bytes }
+  _ = json.parse_with(text, options) catch error {
     return match error.cause {
-      :duplicate_name if differs_by_surrogates(text) => none
+      :duplicate_name if differs_by_surrogates(text, options) => none
       :too_deep => "is nested more than {max_json_depth} levels deep"
       else => "{error.reason}"
     }
@@ -84,15 +85,15 @@ fn fault_in(text: Str) -> Text? {
 
 // std reads any half of a surrogate pair as U+FFFD, so it can take two names for one where a
 // browser wouldn't. Returns whether that's all that it has against this text.
-fn differs_by_surrogates(text: Str) -> Bool {
+fn differs_by_surrogates(text: Str, options: json.Options) -> Bool {
   if not json.has_lone_surrogate(text) { return false }
-  doc = json.parse_with(text, json.Options { ..strict, allow_duplicates: true }) catch _ {
+  doc = json.parse_with(text, json.Options { ..options, allow_duplicates: true }) catch _ {
     return false
   }
 
   // `json()` has one spelling for each string, in which only a half is escaped as \ud. Here each
   // half is made to read as its own escape, and a real backslash is doubled to tell it from those.
   spelled_out = doc.root().json().replace(`\\`, `\u005c\u005c`).replace(`\ud`, `\u005cud`)
-  _ = json.parse_with(spelled_out, strict) catch _ { return false }
+  _ = json.parse_with(spelled_out, options) catch _ { return false }
   true
 }
