@@ -91,9 +91,37 @@ fn differs_by_surrogates(text: Str, options: json.Options) -> Bool {
     return false
   }
 
-  // `json()` has one spelling for each string, in which only a half is escaped as \ud. Here each
-  // half is made to read as its own escape, and a real backslash is doubled to tell it from those.
-  spelled_out = doc.root().json().replace(`\\`, `\u005c\u005c`).replace(`\ud`, `\u005cud`)
-  _ = json.parse_with(spelled_out, options) catch _ { return false }
-  true
+  not repeats_a_name(doc.root().json())
+}
+
+// Takes JSON as `json()` writes it. That has no spacing, and one spelling for each string, in which
+// half a surrogate pair stays an escape. So two names are the same just if their bytes are.
+fn repeats_a_name(compact: Str) -> Bool {
+  var open_objects = List<Set<Str>>(), at = 0
+  while at < compact.size {
+    end = token_end(compact, at)
+    if compact[at] == '{' { open_objects.push(Set()) }
+    if compact[at] == '}' { _ = open_objects.pop() }
+    if compact.get(end) == ':' {
+      edit names = open_objects.last() else panic("only an object has names")
+      if not names.add(compact[at..end]) { return true }
+    }
+
+    at = end
+  }
+
+  false
+}
+
+// Returns the position after the string that begins at `start`, or after any other byte.
+fn token_end(compact: Str, start: Size) -> Int {
+  claim result > start
+
+  if compact[start] != '"' { return start + 1 }
+  var at = start + 1
+  while compact[at] != '"' {
+    at += if compact[at] == '\\' { 2 } else { 1 }
+  }
+
+  at + 1
 }
