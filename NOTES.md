@@ -1,7 +1,9 @@
 # Notes
 
 ## Open questions about the spec
-None.
+- Should a NUL in an address that needs no id, such as `#top` or a route, be refused? It's written
+  as U+FFFD, so `#top` followed by NUL is accepted and no longer leads to the top of the page. Today
+  such an address is written like any other value.
 
 ## Rules that must always hold
 1. What a visitor typed stays text. It never becomes a tag, an attribute or a script, and it reads
@@ -85,4 +87,5 @@ None.
   attribute, even if it's `trusted`, since a browser might run or obey the block (rule 1).
 - JSON nests at most 100 deep, and has to be under 1 GiB. A byte order mark before it is refused.
 - Names in an object are compared with their escapes decoded, so `"a"` repeats `"\u0061"`. Half a
-  surrogate pair is accepted, and differs from any other half and from U+FFFD.
+  surrogate pair is accepted, and differs from any other half and from U+FFFD. A block's size makes
+  no difference to that.
