@@ -1,4 +1,5 @@
 # Reviews
+The four bugs below have since been fixed, and so has the gap about a `use` in a `clipPath`.
 
 ## 2027-01-07, after data blocks (1fd870d)
 Two small bugs were found. Each refuses good input, and neither gives wrong HTML.
