@@ -350,11 +350,15 @@ fn rewrite(outline: Outline, ids: Ids, at: Size, tag: Tag, attribute: Attribute)
     :reference | :references => {
       var names: List<Str> = [attribute.value]
       if is_list(tag, attribute.name) { names = attribute.value.words().list() }
-      written = names.map(name => ids.of(target(outline, ids, at, attribute, name)))
+      targets = names.map(name => target(outline, ids, at, attribute, name))
+      written = targets.map(found => ids.of(found))
 
       // Each id leads to its target, and joining them keeps them apart.
       prove every i in 0..names.size {
         leads_to(outline, ids, at, attribute, names[i].bytes, written[i].bytes)
+      } by {
+        prove can_mean(outline, at, attribute, names[i].bytes, targets[i])
+        prove ids.assigned(targets[i]) == written[i]
       }
 
       prove written.join(" ").bytes.word_list() == written
