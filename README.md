@@ -125,7 +125,7 @@ most 100 deep, and has to be under 1 GiB. Anything else is refused as `invalid_j
     `script`, and an `option` only text. The standard's richer contents, such as a `button` in a
     `select` or an `img` in an `option`, are refused, and there's no `selectedcontent`.
   - A `tr` needs its `tbody`, and a `head` always needs its `title`.
-  - Blank text is refused wherever other text is, as between the items of a list.
+  - Empty or blank text is refused wherever other text is, as between the items of a list.
   - An `a` can't be in a `button`, even if it has no `href`.
   - An SVG element holds only what's listed under "Inline SVG".
 
@@ -149,7 +149,8 @@ most 100 deep, and has to be under 1 GiB. Anything else is refused as `invalid_j
   about the `base` of the page that it's put in.
 - An id in a data block's JSON isn't rewritten, so it doesn't follow a copy's id.
 - A `name` is never rewritten. Give each copy of a radio group its own, or they'll act as one group.
-- Indenting doesn't read style sheets, so `li { display: inline }` needs `unindented` on the list.
+- Indenting doesn't read style sheets, even the page's own, so `li { display: inline }` needs
+  `unindented` on the list.
 
 ## What's proved, and what's tested
 The proofs are about the HTML that one call of `render_page` or `render_part` returns, for any tree
