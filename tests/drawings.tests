@@ -3,7 +3,7 @@
 import wellnested {
   Attribute, AttributeName, Node, Tag, attribute, element, fragment, group, id, slot, trusted,
 }
-import ./helpers { el, is_accepted, nest, outcome, page, page_outcome }
+import ./helpers { el, is_accepted, nest, outcome, page, page_outcome, placed }
 
 const reusers: List<Tag> = [:use, :linearGradient, :radialGradient]
 
@@ -11,23 +11,12 @@ fn pointing(tag: Tag, address: Str) -> Node {
   el(:svg, [element(tag, [attribute("href", address)])])
 }
 
-// Returns a drawing in which an element of this kind has this id.
-fn defining(tag: Tag, name: Str) -> Node {
-  around: List<Tag> = match tag {
-    :stop => [:svg, :linearGradient]
-    :tspan => [:svg, :text]
-    else => [:svg]
-  }
-
-  nest(around, [element(tag, [id(name)])])
-}
-
-// Returns the kinds of element that can be the "x" which `referrer` names.
+// Returns the kinds of element that can be the "x" which `referrer` names, in HTML or in SVG.
 fn kinds_for(referrer: Node) -> Text {
   Tag.all
     .filter(
-      tag => is_accepted(group([referrer, defining(tag, "x")]))
-        or is_accepted(group([referrer, element(tag, [id("x")])]))
+      tag => is_accepted(group([referrer, placed(tag, id("x"))]))
+        or is_accepted(group([referrer, el(:svg, [element(tag, [id("x")])])]))
     )
     .map(tag => tag.name)
     .sorted()
@@ -35,7 +24,7 @@ fn kinds_for(referrer: Node) -> Text {
 }
 
 test "an icon uses the page's symbol only if it asks for it" {
-  sprites = defining(:symbol, "tick")
+  sprites = placed(:symbol, id("tick"))
   icon = fragment("icon", [el(:svg, [element(:use, [attribute("href", "#tick").on_page()])])])
   expect outcome(group([sprites, icon]))
     == `<svg><symbol id="tick"></symbol></svg><svg><use href="#tick"></use></svg>`
@@ -63,7 +52,7 @@ test "a use or a gradient stays on the site unless it's trusted" {
 
 test "an href follows its own copy's id, if a browser can reach it" {
   tag = each(reusers)
-  pair = [pointing(tag, "#%C3%A9"), defining(tag, "é")]
+  pair = [pointing(tag, "#%C3%A9"), placed(tag, id("é"))]
   expect outcome(group([fragment("f", pair), fragment("f", pair)])).contains(`href="#f-2-%C3%A9"`)
   expect outcome(group([pair[0], el(:noscript, [pair[1]])])).ends_with("when scripts run")
   expect page_outcome(page([element(:base, [attribute("href", "/")])], pair))
@@ -80,8 +69,6 @@ test "an href has to lead to the right kind of element" {
 }
 
 const paints: List<AttributeName> = ["fill", "stroke", "clip-path", "mask"]
-
-fn painted(take paint: Attribute) -> Node { el(:svg, [element(:rect, [paint])]) }
 
 test "each copy of a logo keeps its own gradient" {
   circle = element(:circle, [attribute("r", "4"), attribute("fill", "URL( '#g' ) red")])
@@ -109,7 +96,7 @@ test "a url has to name one definition of the right kind" {
   }
 
   gradients = "linearGradient radialGradient"
-  expect paints.map(name => kinds_for(painted(attribute(name, "url(#x)"))))
+  expect paints.map(name => kinds_for(placed(:rect, attribute(name, "url(#x)"))))
     == [gradients, gradients, "clipPath", "mask"]
 }
 
@@ -119,8 +106,10 @@ test "a url may have any letter case, quotes and spaces, and what follows it is 
   inner = each("", " ")
   rest = each("", " rgb(0 0 0) ")
   value = "{each("url", "uRL")}({outer}{quote}{inner}#g{inner}{quote}{outer}){rest}"
-  expect outcome(group([painted(attribute("stroke", value)), defining(:radialGradient, "g")]))
-    .starts_with("<svg><rect stroke=\"url(#g){rest}\">")
+  expect outcome(group([
+    placed(:rect, attribute("stroke", value)),
+    placed(:radialGradient, id("g")),
+  ])).starts_with("<svg><rect stroke=\"url(#g){rest}\">")
 }
 
 test "any other url is refused, and so is a backslash" {
@@ -139,36 +128,37 @@ test "any other url is refused, and so is a backslash" {
     `url(#\67)`,
     `r\65 d`,
   )
-  expect outcome(painted(attribute(each(paints), value))).ends_with("a leading url(#name)")
+  expect outcome(placed(:rect, attribute(each(paints), value))).ends_with("a leading url(#name)")
 }
 
-expect outcome(painted(trusted("fill", "url(/p.svg#g)")))
+expect outcome(placed(:rect, trusted("fill", "url(/p.svg#g)")))
   == "svg > rect: the attribute fill can't have a backslash, or any url but a leading url(#name)"
 
 test "a paint with no url is written as it's given" {
   value = each("", "none", "#g", " currentColor ", "var(--url)", "é(")
-  expect outcome(painted(attribute("mask", value))) == "<svg><rect mask=\"{value}\"></rect></svg>"
+  expect outcome(placed(:rect, attribute("mask", value)))
+    == "<svg><rect mask=\"{value}\"></rect></svg>"
 }
 
 test "a url is looked for in its own copy, or in the page if it's marked" {
   fill = attribute("fill", "url(#g)")
-  gradient = defining(:linearGradient, "g")
-  expect outcome(group([gradient, fragment("f", [painted(fill)])]))
+  gradient = placed(:linearGradient, id("g"))
+  expect outcome(group([gradient, fragment("f", [placed(:rect, fill)])]))
     == `f() > svg > rect: no id "g" is in scope here`
-  expect outcome(group([gradient, fragment("f", [gradient, painted(fill.on_page())])]))
+  expect outcome(group([gradient, fragment("f", [gradient, placed(:rect, fill.on_page())])]))
     .contains(`fill="url(#g)"`)
-  expect outcome(fragment("f", [gradient, painted(trusted("fill", "url(#g)"))]))
+  expect outcome(fragment("f", [gradient, placed(:rect, trusted("fill", "url(#g)"))]))
     .contains(`fill="url(#f-1-g)"`)
   for name in ["", "top", "/inbox"] {
-    expect outcome(painted(attribute("fill", "url(#{name})"))).ends_with("is in scope here")
+    expect outcome(placed(:rect, attribute("fill", "url(#{name})"))).ends_with("is in scope here")
   }
 }
 
 test "a url is refused if a browser wouldn't find its target" {
-  shape = painted(attribute("mask", "url(#é)"))
-  expect outcome(group([shape, el(:noscript, [defining(:mask, "é")])]))
+  shape = placed(:rect, attribute("mask", "url(#é)"))
+  expect outcome(group([shape, el(:noscript, [placed(:mask, id("é"))])]))
     .ends_with("when scripts run")
-  expect outcome(group([shape, defining(:mask, "é"), element(:p, [id("%C3%A9")])]))
+  expect outcome(group([shape, placed(:mask, id("é")), element(:p, [id("%C3%A9")])]))
     == `p: a browser would find this in place of the element with the id "é"`
 }
 

@@ -1,19 +1,48 @@
 // Shorthands for the tests in this folder, which see the package as its users do.
 
-import wellnested { Node, Tag, element, group, render_page, render_part, text }
+import html
+import wellnested {
+  Attribute, Node, Tag, attribute, element, group, render_page, render_part, text,
+}
 
 pub fn el(tag: Tag, take children: List<Node> = []) -> Node { element(tag, [], children) }
-
-// Returns a part's HTML, or the message with which it's refused.
-pub fn outcome(node: Node) -> Text {
-  render_part(node) catch problem { "{problem}" }
-}
 
 // Returns these elements, each inside the one before, with `inner` in the last.
 pub fn nest(tags: [Tag], take inner: List<Node> = []) -> Node {
   var node = group(inner)
   for tag in reverse tags { node = el(tag, [node]) }
   node
+}
+
+// Returns the elements that one with this tag needs around it in a body, with `inner` in the last.
+pub fn place_for(tag: Tag, take inner: List<Node>) -> Node { nest(needed_around(tag), inner) }
+
+table needed_around(tag: Tag) -> List<Tag> {
+  :area                              => [:map]
+  :td or :th                         => [:table, :tbody, :tr]
+  :stop                              => [:svg, :linearGradient]
+  :tspan                             => [:svg, :text]
+  :g or :defs or :symbol or :mask or :clipPath or :use or :text or :desc => [:svg]
+  :path or :rect or :circle or :ellipse or :line or :polyline or :polygon => [:svg]
+  :linearGradient or :radialGradient => [:svg]
+  else                               => []
+}
+
+// Returns an element with this attribute, where it may stand.
+pub fn placed(tag: Tag, take given: Attribute) -> Node { place_for(tag, [element(tag, [given])]) }
+
+pub fn link(address: Str, take children: List<Node> = []) -> Node {
+  element(:a, [attribute("href", address)], children)
+}
+
+// Returns a page whose head has a title and then `head`.
+pub fn page(take head: List<Node>, take body: List<Node>) -> Node {
+  el(:html, [el(:head, [el(:title, [text("T")]), group(head)]), el(:body, body)])
+}
+
+// Returns a part's HTML, or the message with which it's refused.
+pub fn outcome(node: Node) -> Text {
+  render_part(node) catch problem { "{problem}" }
 }
 
 pub fn is_accepted(node: Node) -> Bool {
@@ -26,7 +55,11 @@ pub fn page_outcome(node: Node) -> Text {
   render_page(node) catch problem { "{problem}" }
 }
 
-// Returns a page whose head has a title and then `head`.
-pub fn page(take head: List<Node>, take body: List<Node>) -> Node {
-  el(:html, [el(:head, [el(:title, [text("T")]), group(head)]), el(:body, body)])
+pub fn start_tags(source: Str) -> List<html.Tag> {
+  var tags = List<html.Tag>()
+  for token in html.tokens(source) {
+    if token is :start(tag) { tags.push(tag) }
+  }
+
+  tags
 }

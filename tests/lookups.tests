@@ -3,11 +3,10 @@
 
 import html
 import wellnested { Node, attribute, element, fragment, group, id, is_safe_link, render_part, text }
-import ./helpers { is_accepted, outcome }
+import ./helpers { is_accepted, link, outcome, start_tags }
 
 test "a link isn't taken to an id that's spelled like its encoded name" {
-  link = element(:a, [attribute("href", "#a:b")])
-  expect outcome(group([link, element(:p, [id("a:b")]), element(:p, [id("a%3Ab")])]))
+  expect outcome(group([link("#a:b"), element(:p, [id("a:b")]), element(:p, [id("a%3Ab")])]))
     == `p[2]: a browser would find this in place of the element with the id "a:b"`
 }
 
@@ -42,15 +41,6 @@ fn map_target(tags: [html.Tag], reference: Str) -> Size? {
   tags.find_where(tag => tag.name == "map" and (tag.get("id") == name or tag.get("name") == name))
 }
 
-fn start_tags(source: Str) -> List<html.Tag> {
-  var tags = List<html.Tag>()
-  for token in html.tokens(source) {
-    if token is :start(tag) { tags.push(tag) }
-  }
-
-  tags
-}
-
 // Whether ids are unique, and each reference leads to the element whose title is "meant".
 fn is_followed_rightly(source: Str) -> Bool {
   tags = start_tags(source)
@@ -76,10 +66,7 @@ const spellings: List<Text> = ["a", "é", "%C3%A9", "%25C3%25A9", "f-1-a", "f-1-
 
 test "a page is accepted just if a browser follows its references to what was meant" {
   meant = each(spellings)
-  referrer = each(
-    element(:a, [attribute("href", "#{meant}")]),
-    element(:img, [attribute("usemap", "#{meant}")]),
-  )
+  referrer = each(link("#{meant}"), element(:img, [attribute("usemap", "#{meant}")]))
 
   target = element(:map, [id(meant), attribute("name", meant), attribute("title", "meant")])
   piece = each(group([referrer, target]), fragment("f", [referrer, target]))
@@ -109,28 +96,24 @@ test "a name takes an id's place just if the two read alike in the HTML, whateve
   }
 }
 
-fn link_to(address: Str, take children: List<Node> = []) -> Node {
-  element(:a, [attribute("href", address)], children)
-}
-
 fn heading(name: Str) -> Node { element(:h2, [id(name)]) }
 
 test "a route or a text fragment is written as it's given" {
-  route = link_to("#/orders/42?tab=a&b", [text("x")])
+  route = link("#/orders/42?tab=a&b", [text("x")])
   expect outcome(each(route, fragment("f", [route]))) == `<a href="#/orders/42?tab=a&amp;b">x</a>`
   for address in ["#/inbox", "#!/inbox", "#:~:text=word", " #/inbox"] {
-    expect outcome(link_to(address)) == "<a href=\"{address}\"></a>"
+    expect outcome(link(address)) == "<a href=\"{address}\"></a>"
     expect not is_safe_link(address)
   }
 
-  expect outcome(link_to("#inbox")) == `a: no id "inbox" is in scope here`
-  expect outcome(link_to("#%FF")) == `a: no id "%FF" is in scope here`
+  expect outcome(link("#inbox")) == `a: no id "inbox" is in scope here`
+  expect outcome(link("#%FF")) == `a: no id "%FF" is in scope here`
 }
 
 test "a link's name is looked for as it's spelled, and then decoded" {
-  expect outcome(fragment("f", [heading("café"), link_to("#caf%C3%A9")]))
+  expect outcome(fragment("f", [heading("café"), link("#caf%C3%A9")]))
     == `<h2 id="f-1-café"></h2><a href="#f-1-caf%C3%A9"></a>`
-  expect outcome(group([heading("aA"), heading("a%41"), link_to("#a%41")]))
+  expect outcome(group([heading("aA"), heading("a%41"), link("#a%41")]))
     .ends_with(`<a href="#a%2541"></a>`)
 }
 
@@ -171,10 +154,10 @@ test "a link has the target that it spells, or else decodes to, in its own scope
 
   is_on_page = each(true, false)
   href = attribute("href", "#{anchor.spelled}")
-  link = element(:a, [if is_on_page { href.on_page() } else { href }])
+  referrer = element(:a, [if is_on_page { href.on_page() } else { href }])
   (in_copy, in_page, prefix) = if is_on_page { (names, own, "") } else { (own, names, "f-1-") }
   written = outcome(group([
-    fragment("f", [link, group(in_copy.map(name => heading(name)))]),
+    fragment("f", [referrer, group(in_copy.map(name => heading(name)))]),
     group(in_page.map(name => heading(name))),
   ]))
 
@@ -190,9 +173,9 @@ test "a link has the target that it spells, or else decodes to, in its own scope
 }
 
 test "a target that's found by decoding is checked like any other" {
-  expect outcome(group([link_to("#%c3%a9"), heading("é"), heading("%C3%A9")]))
+  expect outcome(group([link("#%c3%a9"), heading("é"), heading("%C3%A9")]))
     == `h2[2]: a browser would find this in place of the element with the id "é"`
-  expect outcome(group([link_to("#/%41"), element(:noscript, [], [heading("/A")])]))
+  expect outcome(group([link("#/%41"), element(:noscript, [], [heading("/A")])]))
     .starts_with(`a: "/A" is in a noscript`)
 }
 

@@ -2,7 +2,7 @@
 
 import random
 import wellnested { Node, Problem, attribute, element, fragment, group, id, render_part }
-import ./helpers { el, is_accepted, outcome }
+import ./helpers { el, is_accepted, link, outcome }
 
 const looped = "this has a reference that leads back to it"
 
@@ -13,7 +13,7 @@ fn named(name: Str, take child: Node) -> Node { element(:g, [id(name)], [child])
 test "a loop is refused at its first reference, and not at one that only leads to it" {
   start = group([use_of("a"), named("a", use_of("b"))])
   expect outcome(el(:svg, [start, named("b", use_of("a"))])) == "svg > g > use: {looped}"
-  expect is_accepted(el(:svg, [start, named("b", element(:a, [attribute("href", "#a")]))]))
+  expect is_accepted(el(:svg, [start, named("b", link("#a"))]))
   expect is_accepted(el(:svg, [start, named("b", element(:use, [attribute("aria-owns", "a")]))]))
 }
 

@@ -3,7 +3,7 @@ import wellnested {
 }
 import ./browser
 import ./growing { grown_page }
-import ./helpers { el, is_accepted, nest, outcome, page, page_outcome }
+import ./helpers { el, is_accepted, link, nest, outcome, page, page_outcome }
 
 test "a table in a paragraph is refused with its path" {
   paragraphs = [el(:p), el(:hr), group([el(:p, [el(:table)])])]
@@ -92,7 +92,7 @@ test "a browser keeps the shape of any page that's accepted" (seed: u64) {
 }
 
 test "a summary may hold a linked heading, but no other block" {
-  linked = element(:a, [attribute("href", "/")], [el(:h2, [text("x")])])
+  linked = link("/", [el(:h2, [text("x")])])
   expect render_part(nest([:details, :summary], [linked]), :indented) == """
     <details>
       <summary><a href="/"><h2>x</h2></a></summary>
@@ -125,7 +125,7 @@ test "a datalist may hold a fallback select" {
 }
 
 test "the rules for links and labels apply inside a datalist" {
-  expect outcome(element(:a, [attribute("href", "/")], [nest([:datalist, :select])]))
+  expect outcome(link("/", [nest([:datalist, :select])]))
     == "a > datalist > select: this isn't allowed in a"
   expect outcome(el(:label, [el(:input), nest([:datalist, :select])]))
     == "label > datalist > select: the label around this is for another field"

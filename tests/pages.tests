@@ -3,6 +3,7 @@
 import html
 import wellnested { Layout, render_page }
 import ./growing { Draft, Extra, Name, grown_drafts, page_of }
+import ./helpers { start_tags }
 
 // An element of a draft. Copy 0 is the page, and each use of a fragment is another.
 data Placed { tag: Text, extras: List<Extra>, copy_number: Int }
@@ -61,16 +62,6 @@ test "a page reads back as the tags and the text that it was made of" (seed: u64
     == around + expected_of(drafts).shape + shape_of("</body></html>")
 }
 
-// The start tags inside the body.
-fn tags_of(source: Str) -> List<html.Tag> {
-  var tags = List<html.Tag>()
-  for token in html.tokens(source) {
-    if token is :start(tag) { tags.push(tag) }
-  }
-
-  tags.split_off(4)
-}
-
 // Returns the id that was written for the element which `name` means in this copy.
 fn id_meant(name: Name, copy_number: Int, elements: [Placed], tags: [html.Tag]) -> Text {
   wanted = if name.is_on_page { 0 } else { copy_number }
@@ -125,7 +116,8 @@ test "ids are unique, references stay in their copy, and other values are kept" 
   drafts = grown_drafts(seed)
   elements = expected_of(drafts).elements
   for layout in Layout.all {
-    tags = tags_of(render_page(page_of(drafts), layout))
+    // The body's tags come after those of html, head, title and body.
+    tags = start_tags(render_page(page_of(drafts), layout))[4..]
     expect tags.map(tag => tag.name) == elements.map(element => element.tag)
 
     var ids = Set<Str>()

@@ -2,10 +2,10 @@
 // reference to one is refused, and that no other is.
 
 import wellnested { Attribute, Node, attribute, element, fragment, group, id, text, trusted }
-import ./helpers { el, is_accepted, nest, outcome, page, page_outcome }
+import ./helpers { el, is_accepted, link, nest, outcome, page, page_outcome, place_for }
 
 fn with_skip_link(take base: Node, address: Str) -> Text {
-  body = [element(:a, [attribute("href", address)]), element(:main, [id("content")])]
+  body = [link(address), element(:main, [id("content")])]
   page_outcome(page([base], body))
 }
 
@@ -42,12 +42,12 @@ test "a label's field can only be in a noscript that the label is in" {
 }
 
 test "a reference may lead out of a noscript, within one or to one" {
-  link = element(:a, [attribute("href", "#x")])
+  referrer = link("#x")
   target = element(:p, [id("x")])
-  expect is_accepted(group([el(:noscript, [link]), target]))
-  expect is_accepted(el(:noscript, [nest([:div, :p], [link]), el(:div, [target])]))
-  expect is_accepted(group([link, element(:noscript, [id("x")])]))
-  expect is_accepted(element(:noscript, [id("x")], [link]))
+  expect is_accepted(group([el(:noscript, [referrer]), target]))
+  expect is_accepted(el(:noscript, [nest([:div, :p], [referrer]), el(:div, [target])]))
+  expect is_accepted(group([referrer, element(:noscript, [id("x")])]))
+  expect is_accepted(element(:noscript, [id("x")], [referrer]))
 }
 
 test "a noscript can't refer to what it holds" {
@@ -55,14 +55,12 @@ test "a noscript can't refer to what it holds" {
     .starts_with(`noscript: "x" is in a noscript`)
 }
 
-fn table_of(take cells: List<Node>) -> Node { nest([:table, :tbody, :tr], cells) }
-
 test "a cell's header can't be in another table" {
   header = element(:th, [id("h")])
-  second = table_of([element(:td, [attribute("headers", "h")])])
+  second = place_for(:td, [element(:td, [attribute("headers", "h")])])
   why = `the header "h" is in another table, where a browser doesn't look`
-  expect outcome(group([table_of([header]), second])) == "table[2] > tbody > tr > td: {why}"
-  expect outcome(table_of([header, el(:td, [second])]))
+  expect outcome(group([place_for(:td, [header]), second])) == "table[2] > tbody > tr > td: {why}"
+  expect outcome(place_for(:td, [header, el(:td, [second])]))
     == "table > tbody > tr > td > table > tbody > tr > td: {why}"
 }
 
@@ -78,9 +76,9 @@ test "a header is accepted just if its nearest table is its cell's" {
   cells = given.map(attributes => element(:td, attributes))
   first = el(:table, [
     nest([:thead, :tr], [cells[0]]),
-    nest([:tbody, :tr], [element(:td, given[1], [table_of(cells[2..4])]), cells[4]]),
+    nest([:tbody, :tr], [element(:td, given[1], [place_for(:td, cells[2..4])]), cells[4]]),
   ])
 
-  expect is_accepted(group([first, table_of(cells[5..])]))
+  expect is_accepted(group([first, place_for(:td, cells[5..])]))
     == (table_numbers[header] == table_numbers[referrer])
 }

@@ -1,9 +1,8 @@
-import html
 import wellnested {
   Attribute, Node, Problem, Tag, attribute, element, flag, fragment, group, id, is_safe_link,
   render_part, slot, text,
 }
-import ./helpers { el, is_accepted, nest, outcome }
+import ./helpers { el, is_accepted, link, nest, outcome, place_for, placed, start_tags }
 import ./standard
 
 fn label(name: Str, take children: List<Node> = []) -> Node {
@@ -11,8 +10,6 @@ fn label(name: Str, take children: List<Node> = []) -> Node {
 }
 
 fn input(name: Str) -> Node { element(:input, [id(name)]) }
-
-fn link(address: Str) -> Node { element(:a, [attribute("href", address)]) }
 
 test "each label points to the field in its own copy" {
   field = fragment("f", [label("x"), input("x")])
@@ -75,22 +72,6 @@ test "lists of references are rewritten and merged, and can include the page's i
   ])).starts_with(`<output for="f-1-a f-1-b">`)
 }
 
-// Returns a table in which a cell with this attribute is beside one that has the id "x".
-fn cell_beside(header: Tag, take given: Attribute) -> Node {
-  nest([:table, :tbody, :tr], [element(:td, [given]), element(header, [id("x")])])
-}
-
-// Places an element where it may stand.
-fn placed(tag: Tag, take given: Attribute) -> Node {
-  around: List<Tag> = match tag {
-    :area => [:map]
-    :td | :th => [:table, :tbody, :tr]
-    else => []
-  }
-
-  nest(around, [element(tag, [given])])
-}
-
 // Returns an element with this id, of a kind that the attribute `name` may refer to.
 fn target_for(name: Str, target: Str) -> Node {
   match name {
@@ -106,10 +87,18 @@ fn target_for(name: Str, target: Str) -> Node {
 // it or if scripts would remove it. `mark` is what's written before the id.
 fn follows_its_target(tag: Tag, name: Str, given: Attribute, mark: Str = "") {
   referrer = placed(tag, given)
-  pair = if tag is :td { cell_beside(:th, given) } else { group([referrer, target_for(name, "x")]) }
+
+  // A cell's header has to be in the same table.
+  pair = if tag is :td {
+    place_for(:td, [element(:td, [given]), element(:th, [id("x")])])
+  } else {
+    group([referrer, target_for(name, "x")])
+  }
+
   piece = fragment("f", [pair])
   source = render_part(group([piece, target_for(name, "x"), piece]))
-  expect values_of(source, name) == ["{mark}f-1-x", "{mark}f-2-x"]
+  expect start_tags(source).filter_map(written => written.get(name))
+    == ["{mark}f-1-x", "{mark}f-2-x"]
   expect render_part(group([fragment("f", [referrer]), target_for(name, "x")])) fails Problem {
     reason: :unknown_id("x"),
     ..,
@@ -120,15 +109,6 @@ fn follows_its_target(tag: Tag, name: Str, given: Attribute, mark: Str = "") {
     expect outcome(group([outside, hidden])).ends_with("isn't there when scripts run")
     expect outcome(group([hidden, outside])).ends_with("isn't there when scripts run")
   }
-}
-
-fn values_of(source: Str, name: Str) -> List<Text> {
-  var values = List<Text>()
-  for token in html.tokens(source) {
-    if token is :start(tag) and tag.get(name) is some(value) { values.push(value) }
-  }
-
-  values
 }
 
 test "each attribute that names one id follows it" {
@@ -180,7 +160,8 @@ test "a header has to be a cell, and a map has to be a map" {
     ..,
   }
 
-  expect is_accepted(cell_beside(:td, attribute("headers", "x")))
+  cells = [element(:td, [attribute("headers", "x")]), element(:td, [id("x")])]
+  expect is_accepted(place_for(:td, cells))
 }
 
 test "a reference needs a target of the right kind" {
@@ -257,8 +238,7 @@ test "in the HTML, ids are unique and each label leads to its own field" (pieces
   source = render_part(group(build(pieces, edit used, edit serial)))
 
   var fields = Map<Text, Text>(), labels = List<(Text, Text)>()
-  for token in html.tokens(source) {
-    :start(tag) = token else continue
+  for tag in start_tags(source) {
     mark: Text = tag.get("data-serial") else "none"
     if tag.get("for") is some(wanted) { labels.push((wanted, mark)) }
     if tag.get("id") is some(given) {

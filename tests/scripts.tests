@@ -2,7 +2,7 @@ import wellnested {
   Node, Problem, attribute, element, flag, id, is_safe_link, render_page, render_part, script,
   style_sheet, trusted,
 }
-import ./helpers { el, is_accepted, outcome, page, page_outcome }
+import ./helpers { el, is_accepted, link, outcome, page, page_outcome }
 
 test "code is written as it is" {
   expect outcome(script("if (a < b && c) go()", [attribute("type", "module")]))
@@ -27,7 +27,7 @@ test "an address that could run a script is refused, however it's disguised" {
     "data:image/svg+xml,x",
   )
   expect not is_safe_link(address)
-  expect outcome(element(:a, [attribute("href", address)])) == "a: the address in href isn't safe"
+  expect outcome(link(address)) == "a: the address in href isn't safe"
   expect not is_accepted(element(:form, [attribute("action", address)]))
   expect not is_accepted(element(:button, [attribute("formaction", address)]))
   expect not is_accepted(element(:iframe, [attribute("src", address)]))
@@ -118,7 +118,7 @@ test "ordinary addresses are accepted" {
     "//a.test",
     "mailto:a@a.test",
   )
-  expect is_safe_link(address) and is_accepted(element(:a, [attribute("href", address)]))
+  expect is_safe_link(address) and is_accepted(link(address))
 }
 
 expect is_accepted(element(:img, [attribute("src", "data:image/png;base64,AAAA")]))

@@ -2,7 +2,7 @@
 // tags.
 
 import wellnested { Tag, attribute, class, element, flag, group, id, render_part, text, trusted }
-import ./helpers { el, is_accepted, nest, outcome, page, page_outcome }
+import ./helpers { el, is_accepted, link, nest, outcome, page, page_outcome }
 
 test "an svg holds only SVG, and SVG stands only in an svg" {
   expect outcome(nest([:svg, :g, :p])) == "svg > g > p: this isn't allowed in g"
@@ -25,8 +25,7 @@ test "a link in an svg holds what its parent may, and has a link's limits" {
   expect outcome(nest([:svg, :a], [text("x")])) == "svg > a > #text: this isn't allowed in svg"
   expect outcome(nest([:a, :svg, :a])) == "a > svg > a: this isn't allowed in a"
   expect outcome(nest([:button, :svg, :a])) == "button > svg > a: this isn't allowed in button"
-  expect outcome(el(:svg, [element(:a, [attribute("href", "javascript:x")])]))
-    == "svg > a: the address in href isn't safe"
+  expect outcome(el(:svg, [link("javascript:x")])) == "svg > a: the address in href isn't safe"
   expect outcome(nest([:svg, :a], [element(:rect, [attribute("tabindex", "0")])]))
     == "svg > a > rect: this isn't allowed in a"
 }
@@ -44,7 +43,7 @@ test "a drawing's title isn't the page's" {
 }
 
 test "indenting treats an svg as running text, and a visitor's text stays text in it" {
-  bar = element(:a, [attribute("href", "/q1")], [nest([:rect, :title], [text("</title><b>")])])
+  bar = link("/q1", [nest([:rect, :title], [text("</title><b>")])])
   caption = el(:text, [el(:tspan, [text("Q")]), el(:tspan, [text("1")])])
   chart = el(:div, [el(:h2, [text("Sales")]), el(:svg, [bar, caption])])
   expect render_part(chart, :indented) == """
