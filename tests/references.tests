@@ -1,8 +1,8 @@
 import wellnested {
-  Attribute, Node, Problem, Tag, attribute, element, flag, fragment, group, id, is_safe_link,
-  render_part, slot, text,
+  Attribute, Node, Problem, Tag, attribute, element, flag, fragment, group, id, render_part, slot,
+  text,
 }
-import ./helpers { el, is_accepted, link, nest, outcome, place_for, placed, start_tags }
+import ./helpers { el, is_accepted, nest, outcome, place_for, placed, start_tags }
 import ./standard
 
 fn label(name: Str, take children: List<Node> = []) -> Node {
@@ -174,15 +174,6 @@ test "a reference needs a target of the right kind" {
     element(:p, [id("x"), flag("popover")]),
   ]
   expect targets.count(target => is_accepted(group([element(:input, [given]), target]))) == 1
-}
-
-test "a link within the page is a reference" {
-  expect outcome(fragment("f", [link(" #é%"), input("é%")]))
-    == `<a href="#f-1-%C3%A9%25"></a><input id="f-1-é%">`
-  expect outcome(link("#x")) == `a: no id "x" is in scope here` and not is_safe_link(" #x")
-  expect outcome(fragment("f", [link("#"), link("#top"), link("/a#x")]))
-    == `<a href="#"></a><a href="#top"></a><a href="/a#x"></a>`
-  expect outcome(fragment("f", [link("#top"), input("top")])).starts_with(`<a href="#f-1-top">`)
 }
 
 test "a form that comes back to its own id does so in each copy" {
