@@ -2,18 +2,17 @@
 // of the page, a route or a piece of its text.
 
 import wellnested { Node, attribute, element, fragment, group, id, is_safe_link, text }
-import ./helpers { link, outcome }
+import ./helpers { input, link, outcome }
 
 fn heading(name: Str) -> Node { element(:h2, [id(name)]) }
 
 test "a link within the page is a reference" {
-  expect outcome(fragment("f", [link(" #é%"), element(:input, [id("é%")])]))
+  expect outcome(fragment("f", [link(" #é%"), input("é%")]))
     == `<a href="#f-1-%C3%A9%25"></a><input id="f-1-é%">`
   expect outcome(link("#x")) == `a: no id "x" is in scope here` and not is_safe_link(" #x")
   expect outcome(fragment("f", [link("#"), link("#top"), link("/a#x")]))
     == `<a href="#"></a><a href="#top"></a><a href="/a#x"></a>`
-  expect outcome(fragment("f", [link("#top"), element(:input, [id("top")])]))
-    .starts_with(`<a href="#f-1-top">`)
+  expect outcome(fragment("f", [link("#top"), input("top")])).starts_with(`<a href="#f-1-top">`)
 }
 
 test "a route or a text fragment is written as it's given" {

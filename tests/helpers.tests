@@ -2,7 +2,7 @@
 
 import html
 import wellnested {
-  Attribute, Node, Tag, attribute, element, group, render_page, render_part, text,
+  Attribute, Node, Tag, attribute, element, group, id, render_page, render_part, text,
 }
 
 pub fn el(tag: Tag, take children: List<Node> = []) -> Node { element(tag, [], children) }
@@ -34,6 +34,8 @@ pub fn placed(tag: Tag, take given: Attribute) -> Node { place_for(tag, [element
 pub fn link(address: Str, take children: List<Node> = []) -> Node {
   element(:a, [attribute("href", address)], children)
 }
+
+pub fn input(name: Str) -> Node { element(:input, [id(name)]) }
 
 // Returns a page whose head has a title and then `head`.
 pub fn page(take head: List<Node>, take body: List<Node>) -> Node {

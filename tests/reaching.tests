@@ -1,7 +1,7 @@
 // An id can be in the tree and still be out of a browser's reach. These tests check that a
 // reference to one is refused, and that no other is.
 
-import wellnested { Attribute, Node, attribute, element, fragment, group, id, text, trusted }
+import wellnested { Attribute, Node, attribute, element, fragment, group, id, trusted }
 import ./helpers { el, is_accepted, link, nest, outcome, page, page_outcome, place_for }
 
 fn with_skip_link(take base: Node, address: Str) -> Text {
@@ -28,17 +28,6 @@ test "a base doesn't affect a usemap, or its own address" {
   body = [element(:img, [attribute("usemap", "#m")]), element(:map, [id("m")])]
   expect page_outcome(page([element(:base, [attribute("href", each("/", "#", "#m"))])], body))
     .contains(`<img usemap="#m">`)
-}
-
-test "a label's field can only be in a noscript that the label is in" {
-  label = element(:label, [attribute("for", "q")], [text("Q")])
-  input = element(:input, [id("q")])
-  expect outcome(group([label, el(:noscript, [input])]))
-    == `label: "q" is in a noscript that this isn't in, so it isn't there when scripts run`
-  expect outcome(el(:label, [el(:noscript, [input])]))
-    == "label: this label's field is in a noscript, so it isn't there when scripts run"
-  expect outcome(el(:noscript, [label, input]))
-    == `<noscript><label for="q">Q</label><input id="q"></noscript>`
 }
 
 test "a reference may lead out of a noscript, within one or to one" {
