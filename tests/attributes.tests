@@ -1,6 +1,6 @@
 import html
 import wellnested { attribute, class, element, flag, group, id, render_part, text }
-import ./helpers { el, is_accepted, outcome }
+import ./helpers { el, outcome }
 
 test "attributes are written in order, and a flag only when it's on" {
   attributes = [
@@ -73,13 +73,4 @@ test "two long runs of lists on one element are merged within the time limit" {
   lists = List.filled(200_000, class("a")) + List.filled(200_000, attribute("aria-owns", "x"))
   expect outcome(group([element(:hr, lists), element(:hr, [id("x")])]))
     == `<hr class="a" aria-owns="x"><hr id="x">`
-}
-
-test "attributes can decide where an element may stand" {
-  expect is_accepted(el(:button, [element(:input, [attribute("type", "HIDDEN")])]))
-  expect is_accepted(el(:a, [el(:video)]))
-  expect not is_accepted(el(:a, [element(:video, [flag("controls")])]))
-  expect not is_accepted(el(:a, [element(:span, [attribute("tabindex", "0")])]))
-  expect is_accepted(el(:p, [element(:meta, [attribute("itemprop", "price")])]))
-  expect not is_accepted(el(:p, [el(:meta)]))
 }

@@ -7,6 +7,15 @@ import wellnested {
 
 pub fn el(tag: Tag, take children: List<Node> = []) -> Node { element(tag, [], children) }
 
+// Returns an element whose children are empty ones with these tags.
+pub fn holding(parent: Tag, children: [Tag]) -> Node { el(parent, children.map(tag => el(tag))) }
+
+// Returns an element with this name, or else a text. A `div` holds what it has to in a `dl`.
+pub fn child_named(name: Str) -> Node {
+  if name == "div" { return holding(:div, [:dt, :dd]) }
+  if Tag.from_name(name) is some(tag) { el(tag) } else { text("x") }
+}
+
 // Returns these elements, each inside the one before, with `inner` in the last.
 pub fn nest(tags: [Tag], take inner: List<Node> = []) -> Node {
   var node = group(inner)

@@ -1,9 +1,9 @@
 import wellnested {
-  Problem, Step, Tag, attribute, element, flag, group, id, render_page, render_part, text,
+  Problem, Step, Tag, attribute, element, flag, fragment, group, id, render_page, render_part, text,
 }
 import ./browser
 import ./growing { grown_page }
-import ./helpers { el, is_accepted, link, nest, outcome, page, page_outcome }
+import ./helpers { child_named, el, is_accepted, link, nest, outcome, page, page_outcome }
 
 test "a table in a paragraph is refused with its path" {
   paragraphs = [el(:p), el(:hr), group([el(:p, [el(:table)])])]
@@ -50,6 +50,15 @@ test "nothing that takes clicks may be in a link or a button, however deep" {
   expect is_accepted(nest([:span, :i], [inner]))
   expect render_part(nest([host, :i], [inner])) fails Problem { reason: :not_allowed_in(outer), .. }
     and outer == host
+}
+
+test "attributes can decide where an element may stand" {
+  expect is_accepted(el(:button, [element(:input, [attribute("type", "HIDDEN")])]))
+  expect is_accepted(el(:a, [el(:video)]))
+  expect not is_accepted(el(:a, [element(:video, [flag("controls")])]))
+  expect not is_accepted(el(:a, [element(:span, [attribute("tabindex", "0")])]))
+  expect is_accepted(el(:p, [element(:meta, [attribute("itemprop", "price")])]))
+  expect not is_accepted(el(:p, [el(:meta)]))
 }
 
 test "a transparent element holds what its parent may" {
@@ -140,4 +149,14 @@ test "a datalist that has an option refuses its first other child, before any la
   expect outcome(el(:datalist, [nest([:option, :i]), el(:b)]))
     == "datalist > option > i: this isn't allowed in option"
   expect is_accepted(el(:datalist, [el(:b), nest([:datalist, :option]), el(:b)]))
+}
+
+test "beside an option, the first child that's neither an option nor a script is at fault" {
+  names = List.filled_by(3, _ => each("option", "script", "b", "div", "#text"))
+  stray = names.first_where(name => name is not "option" | "script") else return
+  children = names.map(name => child_named(name))
+  option = fragment("f", [el(:option)])
+  for list in [el(:datalist, [option, group(children)]), el(:datalist, [group(children), option])] {
+    expect outcome(list) == "datalist > {stray}: this isn't allowed in datalist"
+  }
 }

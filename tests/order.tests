@@ -1,7 +1,5 @@
-import wellnested { Node, Tag, fragment, group, text }
-import ./helpers { el, is_accepted, nest, outcome, page, page_outcome }
-
-fn holding(parent: Tag, children: [Tag]) -> Node { el(parent, children.map(tag => el(tag))) }
+import wellnested { Tag, group, text }
+import ./helpers { child_named, el, holding, is_accepted, nest, outcome, page, page_outcome }
 
 test "a page is one html, with a head that has a title and then a body" {
   head = nest([:head, :title])
@@ -95,11 +93,6 @@ fn fits(terms: [Str], names: [Str]) -> Bool {
     and fits(if term.ends_with("*") { terms } else { terms[1..] }, names[1..])
 }
 
-fn child_named(name: Str) -> Node {
-  if name == "div" { return holding(:div, [:dt, :dd]) }
-  if Tag.from_name(name) is some(tag) { el(tag) } else { text("x") }
-}
-
 // Tries `children`, and each way of adding up to `room` more.
 fn try_orders(parent: Tag, choices: Str, children: Str, room: Int) {
   node = el(parent, children.words().map(name => child_named(name)))
@@ -125,14 +118,4 @@ test "a short list of children is accepted just if the standard allows its order
   )
 
   try_orders(parent, choices, "", 4)
-}
-
-test "beside an option, the first child that's neither an option nor a script is at fault" {
-  names = List.filled_by(3, _ => each("option", "script", "b", "div", "#text"))
-  stray = names.first_where(name => name is not "option" | "script") else return
-  children = names.map(name => child_named(name))
-  option = fragment("f", [el(:option)])
-  for list in [el(:datalist, [option, group(children)]), el(:datalist, [group(children), option])] {
-    expect outcome(list) == "datalist > {stray}: this isn't allowed in datalist"
-  }
 }
