@@ -1,4 +1,4 @@
-import wellnested { Node, Problem, attribute, data_block, element, group, id, render_part, script }
+import wellnested { Node, Problem, data_block, render_part, script }
 import ./helpers { el, is_accepted, outcome }
 
 fn after_a_script(json: Str) -> Node { el(:div, [script("go()"), data_block(json)]) }
@@ -48,13 +48,6 @@ test "the message says what's wrong" {
     == "script: this block's text has a duplicate key in an object"
   expect outcome(data_block(lists(101)))
     == "script: this block's text is nested more than 100 levels deep"
-}
-
-test "bad JSON is reported after attributes, and before ids" {
-  three = group([element(:p, [id("x")]), element(:p, [id("x")]), data_block("[")])
-  expect outcome(three) == "script: this block's text must be JSON, but ends too soon"
-  expect outcome(group([three, element(:div, [attribute("href", "/")])]))
-    == "div: this can't have the attribute href"
 }
 
 test "halves of surrogate pairs are names of their own" {

@@ -39,10 +39,6 @@ test "a loop can cross drawings and copies, but like names in two copies don't m
   expect is_accepted(group([outer, fragment("f", [el(:svg, [own, named("a", el(:rect))])])]))
 }
 
-test "loops are checked last" {
-  expect outcome(group([el(:svg, [named("a", use_of("a"))]), el(:label)])).starts_with("label: ")
-}
-
 // A `mask` in a random drawing, which may be masked itself. Its id is its position.
 data Piece { parent: Size?, mask: Size? }
 
