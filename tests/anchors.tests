@@ -27,6 +27,11 @@ test "a route or a text fragment is written as it's given" {
   expect outcome(link("#%FF")) == `a: no id "%FF" is in scope here`
 }
 
+test "a NUL in an address that needs no id is written as U+FFFD" {
+  expect outcome(link("#top\0")) == "<a href=\"#top\u{fffd}\"></a>"
+  expect outcome(link("#/in\0box")) == "<a href=\"#/in\u{fffd}box\"></a>"
+}
+
 test "a link's name is looked for as it's spelled, and then decoded" {
   expect outcome(fragment("f", [heading("café"), link("#caf%C3%A9")]))
     == `<h2 id="f-1-café"></h2><a href="#f-1-caf%C3%A9"></a>`

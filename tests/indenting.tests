@@ -43,6 +43,21 @@ test "blocks get their own lines, and running text stays on one" {
 expect render_part(group([nest([:div, :p]), el(:hr)]), :indented)
   == "<div>\n  <p></p>\n</div>\n<hr>"
 
+test "a legend's headings get their own lines, and a datalist's options don't" {
+  legend = nest([:legend, :hgroup, :h2], [text("x")])
+  options = el(:datalist, [el(:option, [text("a")]), el(:option, [text("b")])])
+  expect render_part(el(:fieldset, [legend, options]), :indented) == """
+    <fieldset>
+      <legend>
+        <hgroup>
+          <h2>x</h2>
+        </hgroup>
+      </legend>
+      <datalist><option>a</option><option>b</option></datalist>
+    </fieldset>
+    """
+}
+
 test "nothing is added beside text, or anywhere below it or below an inline element" {
   expect is_left_alone(el(:div, [nest([:ul, :li]), fragment("f", [text("x")])]))
   expect is_left_alone(group([text(""), nest([:ul, :li])]))

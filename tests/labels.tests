@@ -48,6 +48,10 @@ test "a label has exactly one field" {
   expect not is_accepted(group([label("x y"), input("x"), input("y")]))
 }
 
+test "a label's empty for is a name like any other" {
+  expect outcome(group([label(""), el(:input)])) == `label: no id "" is in scope here`
+}
+
 test "a label can name or hold each of the standard's fields, and nothing else" {
   tag = each(Tag.all)
   field = element(tag, [id("x")])

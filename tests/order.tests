@@ -1,4 +1,4 @@
-import wellnested { Tag, group, text }
+import wellnested { Tag, data_block, group, script, text }
 import ./helpers { child_named, el, holding, is_accepted, nest, outcome, page, page_outcome }
 
 test "a page is one html, with a head that has a title and then a body" {
@@ -60,6 +60,12 @@ test "each term has a description" {
   expect outcome(holding(:dl, [:dt, :dd, :dt])) == "dl: this needs a child dd"
   expect outcome(el(:dl, [pair, el(:dt), el(:dd)])) == "dl > dt: this isn't allowed in dl"
   expect not is_accepted(el(:dl, [holding(:div, [:dt, :dd, :dt, :dd])]))
+}
+
+test "scripts may stand anywhere in a group of terms, but don't count as one" {
+  expect outcome(nest([:dl, :div], [data_block("1"), el(:dt), script("go()"), el(:dd)]))
+    == `<dl><div><script type="application/json">1</script><dt></dt><script>go()</script><dd></dd></div></dl>`
+  expect outcome(nest([:dl, :div], [script("go()")])) == "dl > div: this needs a child dt"
 }
 
 test "an hgroup has one heading" {

@@ -20,6 +20,10 @@ test "lists of references are rewritten and merged, and can include the page's i
   ])).starts_with(`<output for="f-1-a f-1-b">`)
 }
 
+test "a list of references that comes to nothing is left out" {
+  expect outcome(element(:p, [attribute("aria-describedby", " ")])) == "<p></p>"
+}
+
 // Returns an element with this id, of a kind that the attribute `name` may refer to.
 fn target_for(name: Str, target: Str) -> Node {
   match name {
