@@ -2,6 +2,7 @@
 
 import ./addresses { as_read }
 import ./attributes { is_list }
+import ./base { check_under_base, has_base, stays_on_page }
 import ./ids { Ids, has_name, is_given, is_word }
 import ./nodes { Attribute, Element }
 import ./outline { Outline, page_scope }
@@ -240,28 +241,6 @@ internal spec fn has_one_field(outline: Outline, at: Size) -> Bool {
     }
 }
 
-// A browser reads an address that begins with # against the page's `base`, if that has an `href`.
-// So on such a page, no other element has one.
-internal spec fn stays_on_page(outline: Outline, at: Size) -> Bool {
-  opaque
-
-  require at < outline.items.size
-
-  :element(element) = outline.items[at].content else return true
-  if element.tag is :base or not has_base_address(outline) { return true }
-  every attribute in element.attributes {
-    attribute.name.role is not :address or not as_read(attribute.value).starts_with("#")
-  }
-}
-
-spec fn has_base_address(outline: Outline) -> Bool {
-  any item in outline.items {
-    item.content is :element(element)
-      and element.tag is :base
-      and any attribute in element.attributes { attribute.name.text == "href" }
-  }
-}
-
 internal fn resolve(outline: Outline, ids: Ids) -> Resolution fails Problem {
   proved require outline.is_tree(), ids.is_sound(outline), ids.is_complete(outline)
 
@@ -274,10 +253,7 @@ internal fn resolve(outline: Outline, ids: Ids) -> Resolution fails Problem {
     }
   }
 
-  has_base = outline.items.any(
-    item => item.content is :element(element) and element.tag is :base and element.has("href")
-  )
-
+  is_under_base = has_base(outline)
   var rewrites = Rewrites(), drawn = List<Dependency>()
   for at, item in outline.items {
     // The labels and addresses so far have been checked.
@@ -286,7 +262,7 @@ internal fn resolve(outline: Outline, ids: Ids) -> Resolution fails Problem {
     }
 
     :element(element) = item.content else continue
-    if has_base and element.tag is not :base { check_under_base(outline, at, element) }
+    if is_under_base and element.tag is not :base { check_under_base(outline, at, element) }
     for index, attribute in element.attributes {
       invariant every key, _ in rewrites { key.0 < at or (key.0 == at and key.1 < index) }
       invariant every done in 0..at { is_resolved(outline, ids, rewrites, done) }
@@ -320,20 +296,6 @@ internal fn resolve(outline: Outline, ids: Ids) -> Resolution fails Problem {
   }
 
   Resolution { rewrites, drawn }
-}
-
-// The page's own address isn't known, so a `base` with any `href` is taken to name another page.
-fn check_under_base(outline: Outline, at: Size, element: Element) fails Problem {
-  proved require at < outline.items.size
-  proved require outline.items[at].content is :element(own) and identical(own, element)
-
-  claim if succeeds { stays_on_page(outline, at) }
-
-  for attribute in element.attributes {
-    if attribute.name.role is :address and as_read(attribute.value).starts_with("#") {
-      fail outline.problem(at, :leaves_page(attribute.name.text))
-    }
-  }
 }
 
 // Returns none for an attribute that's written as it was given.

@@ -2,6 +2,7 @@
 // Nothing here runs.
 
 import ./attributes { has_no_outside_code, is_list }
+import ./base { stays_on_page }
 import ./blocks { has_sound_json }
 import ./ids { Ids, is_word }
 import ./indenting { Breaks, Layout, leaves_text_alone }
@@ -13,7 +14,7 @@ import ./outline { Whole }
 import ./reading { is_read_as_planned, is_within_model }
 import ./references {
   as_reference, can_mean, has_field_at, is_resolved, is_rewritten, has_one_field, names_in,
-  needs_no_target, stays_on_page,
+  needs_no_target,
 }
 import ./spelling { html_of, value_of, written_value }
 import ./writer { Plan }
