@@ -3,6 +3,7 @@
 import ./addresses { as_read }
 import ./attributes { is_list }
 import ./base { check_under_base, has_base, stays_on_page }
+import ./drawings { can_draw_with, has_gradient_at, is_drawable, is_drawn }
 import ./ids { Ids, has_name, is_given, is_word }
 import ./nodes { Attribute, Element }
 import ./outline { Outline, page_scope }
@@ -176,30 +177,6 @@ spec fn draws_with(outline: Outline, at: Size, attribute: Attribute, found: Size
   is_reuse = attribute.name.text == "href" and (element.tag is :use or has_gradient_at(outline, at))
   (is_reuse or attribute.name.text is "fill" | "stroke" | "clip-path" | "mask")
     and can_mean(outline, at, attribute, name, found)
-}
-
-// Whether `found` is the kind of element that this attribute needs, if it's one of a drawing's.
-spec fn can_draw_with(outline: Outline, at: Size, attribute: Str, found: Size) -> Bool {
-  require at < outline.items.size
-
-  if attribute == "clip-path" { return outline.has_tag(found, :clipPath) }
-  if attribute == "mask" { return outline.has_tag(found, :mask) }
-  if attribute is "fill" | "stroke" or (attribute == "href" and has_gradient_at(outline, at)) {
-    return has_gradient_at(outline, found)
-  }
-
-  if attribute != "href" or not outline.has_tag(at, :use) { return true }
-  :element(used) = outline.items.get(found)?.content else return false
-
-  // A clip is made of outlines, and only a shape or a text has one of its own.
-  has_outline =
-    used.tag is :path | :rect | :circle | :ellipse | :line | :polyline | :polygon | :text
-  is_in_clip = outline.has_tag(outline.items[at].parent, :clipPath)
-  has_outline or (not is_in_clip and used.tag is :g | :symbol | :svg | :use)
-}
-
-spec fn has_gradient_at(outline: Outline, at: Size) -> Bool {
-  outline.has_tag(at, :linearGradient) or outline.has_tag(at, :radialGradient)
 }
 
 // Whether a browser has the element `found` whenever it has the one at `at`. When scripts run, it
@@ -388,12 +365,6 @@ fn drawn_target(outline: Outline, ids: Ids, at: Size, attribute: Attribute) -> S
   link_target(outline, ids, at, attribute, try address.strip_prefix("#"))
 }
 
-// Whether the element at `at` is drawn with whatever this attribute names.
-fn is_drawn(outline: Outline, at: Size, attribute: Attribute) -> Bool {
-  attribute.name.role is :paint
-    or (attribute.name.role is :address and outline.tag(at) is some(tag) and tag.draws_from_href())
-}
-
 // HTML takes "#" and "#top" for the top of the page. Scripts read "#/" and "#!" as routes, and
 // "#:~:" has a browser look for text.
 fn stands_alone(name: Str) -> Bool {
@@ -427,7 +398,7 @@ fn target(outline: Outline, ids: Ids, at: Size, attribute: Attribute, name: Str)
   is_suitable = if is_label_for {
     is_field(element)
   } else {
-    suits(attribute.name.text, outline.tag(at), outline.tag(outline.items[at].parent), element)
+    is_right_kind(outline, at, attribute.name.text, element)
   }
 
   if not is_suitable {
@@ -447,26 +418,17 @@ fn target(outline: Outline, ids: Ids, at: Size, attribute: Attribute, name: Str)
   found
 }
 
-// A browser ignores these references if they lead to any other kind of element.
-table suits(attribute: Str, referrer: Tag?, parent: Tag?, target: Element) -> Bool {
-  "form"             | _                     | _               | _ => target.tag is :form
-  "list"             | _                     | _               | _ => target.tag is :datalist
-  "headers"          | _                     | _               | _ => target.tag is :th | :td
-  "usemap"           | _                     | _               | _ => target.tag is :map
-  "popovertarget"    | _                     | _               | _ => target.has("popover")
-  "fill" or "stroke" | _                     | _               | _ => target.tag.is_gradient()
-  "clip-path"        | _                     | _               | _ => target.tag is :clipPath
-  "mask"             | _                     | _               | _ => target.tag is :mask
-  "href"             | some(:use)            | some(:clipPath) | _ => can_clip(target.tag)
-  "href"             | some(:use)            | _               | _ => is_reusable(target.tag)
-  "href"             | some(:linearGradient) | _               | _ => target.tag.is_gradient()
-  "href"             | some(:radialGradient) | _               | _ => target.tag.is_gradient()
-  _                  | _                     | _               | _ => true
+// A browser ignores a reference that leads to the wrong kind of element.
+fn is_right_kind(outline: Outline, at: Size, attribute: Str, target: Element) -> Bool {
+  match attribute {
+    "form" => target.tag is :form
+    "list" => target.tag is :datalist
+    "headers" => target.tag is :th | :td
+    "usemap" => target.tag is :map
+    "popovertarget" => target.has("popover")
+    else => is_drawable(outline, at, attribute, target.tag)
+  }
 }
-
-fn can_clip(tag: Tag) -> Bool { tag.is_shape() or tag is :text }
-
-fn is_reusable(tag: Tag) -> Bool { tag.is_shape() or tag is :text | :g | :symbol | :svg | :use }
 
 fn is_field(element: Element) -> Bool {
   element.tag is :button | :input | :meter | :output | :progress | :select | :textarea
