@@ -1,15 +1,18 @@
-// Points each reference at an id in its own scope, and checks that every label has its field.
+// Works out what's written for each id and each reference. The same pass checks the page's `base`
+// and its labels, so that the first of all those problems on the page is the one that's reported.
 
 import ./addresses { as_read }
 import ./attributes { is_list }
 import ./base { check_under_base, has_base, stays_on_page }
-import ./drawings { can_draw_with, has_gradient_at, is_drawable, is_drawn }
-import ./ids { Ids, has_name, is_given, is_word }
-import ./nodes { Attribute, Element }
-import ./outline { Outline, page_scope }
+import ./drawings { has_gradient_at, is_drawn }
+import ./ids { Ids }
+import ./labels { check_label, has_one_field }
+import ./nodes { Attribute }
+import ./outline { Outline }
 import ./paints { reference_in }
 import ./problems { Problem }
 import ./tags { Tag }
+import ./targets { can_mean, link_target, needs_no_target, target }
 
 // The values to write in place of the names that were given. A key is an element's position, and
 // the attribute's among that element's.
@@ -67,33 +70,6 @@ internal spec fn names_in(tag: Tag, attribute: Attribute) -> List<List<u8>>? {
   }
 }
 
-// An address that names no id can still mean the top of the page, a route or a piece of its text.
-// None of those can be drawn.
-internal spec fn needs_no_target(
-  outline: Outline,
-  at: Size,
-  attribute: Attribute,
-  names: [List<u8>],
-) -> Bool {
-  opaque
-
-  require at < outline.items.size
-
-  [name] = names else return false
-  scope = if attribute.is_on_page { page_scope } else { outline.items[at].scope }
-  attribute.name.role is :address
-    and outline.tag(at) is not some(:use | :linearGradient | :radialGradient)
-    and not is_given(outline, scope, id_meant(outline, scope, attribute, name))
-    and (name is [] | ['/' | '!', ..] | [':', '~', ':', ..] or name.equals_no_case_ascii("top"))
-}
-
-// A name stands for the id that it spells. If its scope has none, that of an address or a paint is
-// decoded once.
-spec fn id_meant(outline: Outline, scope: Size, attribute: Attribute, name: [u8]) -> [u8] {
-  if attribute.name.role is not :address | :paint or is_given(outline, scope, name) { return name }
-  name.percent_decoded(false) else name
-}
-
 // How this attribute writes an id that it refers to.
 internal spec fn as_reference(attribute: Attribute, id: [u8]) -> [u8] {
   match attribute.name.role {
@@ -127,30 +103,6 @@ internal spec fn leads_to(
   }
 }
 
-// A name means the element that was given it in the same copy, or with `on_page`, in the page. A
-// label's `for` can only mean a field, and can't leave its copy. Either has to be within reach.
-internal spec fn can_mean(
-  outline: Outline,
-  at: Size,
-  attribute: Attribute,
-  name: [u8],
-  found: Size,
-) -> Bool {
-  require at < outline.items.size
-
-  if not is_there_with(outline, found, at) { return false }
-  if not can_draw_with(outline, at, attribute.name.text, found) { return false }
-  if attribute.name.text == "headers" and not share_tables(outline, found, at) { return false }
-
-  own = outline.items[at].scope
-  if outline.has_tag(at, :label) and attribute.name.text == "for" {
-    return has_name(outline, found, own, name) and has_field_at(outline, found)
-  }
-
-  scope = if attribute.is_on_page { page_scope } else { own }
-  has_name(outline, found, scope, id_meant(outline, scope, attribute, name))
-}
-
 internal spec fn lists_targets(outline: Outline, references: [Dependency], at: Size) -> Bool {
   require at < outline.items.size
 
@@ -177,45 +129,6 @@ spec fn draws_with(outline: Outline, at: Size, attribute: Attribute, found: Size
   is_reuse = attribute.name.text == "href" and (element.tag is :use or has_gradient_at(outline, at))
   (is_reuse or attribute.name.text is "fill" | "stroke" | "clip-path" | "mask")
     and can_mean(outline, at, attribute, name, found)
-}
-
-// Whether a browser has the element `found` whenever it has the one at `at`. When scripts run, it
-// reads what's in a `noscript` as text.
-spec fn is_there_with(outline: Outline, found: Size, at: Size) -> Bool {
-  not outline.is_shut_off(found, at, :noscript)
-}
-
-// Whether every table that holds one of two cells holds the other.
-spec fn share_tables(outline: Outline, first: Size, second: Size) -> Bool {
-  not outline.is_shut_off(first, second, :table) and not outline.is_shut_off(second, first, :table)
-}
-
-internal spec fn has_field_at(outline: Outline, at: Size) -> Bool {
-  at < outline.items.size
-    and outline.items[at].content is :element(element)
-    and element.tag is :button | :input | :meter | :output | :progress | :select | :textarea
-    and not element.is_hidden_input()
-}
-
-// A label names a field or holds one. It holds no more than one, and none but the one it names.
-// One that it holds is there whenever the label is.
-internal spec fn has_one_field(outline: Outline, at: Size) -> Bool {
-  opaque
-
-  require at < outline.items.size
-
-  :element(label) = outline.items[at].content else return true
-  if label.tag is not :label { return true }
-  end = outline.items[at].end
-  named = label.attributes.first_where(attribute => attribute.name.text == "for")
-  (named is not none or any inner in at + 1..end { has_field_at(outline, inner) })
-    and every inner in at + 1..end {
-      if has_field_at(outline, inner) {
-        (every other in at + 1..inner { not has_field_at(outline, other) })
-          and is_there_with(outline, inner, at)
-          and (named is not some(given) or can_mean(outline, at, given, given.value.bytes, inner))
-      }
-    }
 }
 
 internal fn resolve(outline: Outline, ids: Ids) -> Resolution fails Problem {
@@ -318,32 +231,6 @@ fn rewrite(outline: Outline, ids: Ids, at: Size, tag: Tag, attribute: Attribute)
   }
 }
 
-// Returns the position of the element that an address or a paint leads to, given what follows
-// its #, or none if it names no id and needs none.
-fn link_target(outline: Outline, ids: Ids, at: Size, attribute: Attribute, spelled: Str) -> Size?
-    fails Problem {
-  proved require outline.is_tree(), ids.is_sound(outline), ids.is_complete(outline)
-  proved require at < outline.items.size, attribute.name.role is :address | :paint
-
-  claim if succeeds {
-    match result {
-      some(found) => can_mean(outline, at, attribute, spelled.bytes, found)
-      none => needs_no_target(outline, at, attribute, [spelled.bytes])
-    }
-  }
-
-  scope = scope_of(outline, at, attribute)
-  if not ids.has(scope, spelled) {
-    if spelled.percent_decode() is some(decoded) and ids.has(scope, decoded) {
-      return target(outline, ids, at, attribute, decoded)
-    }
-
-    if stands_alone(spelled) and not is_drawn(outline, at, attribute) { return none }
-  }
-
-  target(outline, ids, at, attribute, spelled)
-}
-
 // Returns the position of the element that this attribute has the one at `at` drawn with, if any.
 fn drawn_target(outline: Outline, ids: Ids, at: Size, attribute: Attribute) -> Size? fails Problem {
   proved require outline.is_tree(), ids.is_sound(outline), ids.is_complete(outline)
@@ -363,108 +250,4 @@ fn drawn_target(outline: Outline, ids: Ids, at: Size, attribute: Attribute) -> S
 
   address = as_read(attribute.value)
   link_target(outline, ids, at, attribute, try address.strip_prefix("#"))
-}
-
-// HTML takes "#" and "#top" for the top of the page. Scripts read "#/" and "#!" as routes, and
-// "#:~:" has a browser look for text.
-fn stands_alone(name: Str) -> Bool {
-  name.is_empty()
-    or name.equals_no_case_ascii("top")
-    or name.starts_with("/")
-    or name.starts_with("!")
-    or name.starts_with(":~:")
-}
-
-// A name is never looked for further out, or a misspelled one could find a stranger's id.
-fn scope_of(outline: Outline, at: Size, attribute: Attribute) -> Size {
-  if attribute.is_on_page { page_scope } else { outline.items[at].scope }
-}
-
-// Returns the position of the element that `name` means, in an attribute of the element at `at`.
-fn target(outline: Outline, ids: Ids, at: Size, attribute: Attribute, name: Str) -> Size
-    fails Problem {
-  proved require outline.is_tree(), ids.is_sound(outline), at < outline.items.size
-
-  claim if succeeds { can_mean(outline, at, attribute, name.bytes, result) }
-
-  is_label_for = outline.tag(at) is some(:label) and attribute.name.text == "for"
-  scope = scope_of(outline, at, attribute)
-  if is_label_for and scope != outline.items[at].scope {
-    fail outline.problem(at, :label_leaves_fragment)
-  }
-
-  found = ids.find(scope, name) else fail outline.problem(at, :unknown_id(name))
-  :element(element) = outline.items[found].content else panic("only elements have ids")
-  is_suitable = if is_label_for {
-    is_field(element)
-  } else {
-    is_right_kind(outline, at, attribute.name.text, element)
-  }
-
-  if not is_suitable {
-    fail outline.problem(at, :wrong_target(attribute.name.text, name))
-  }
-
-  if ids.found_instead(found, attribute.name.role) is some(other) {
-    fail outline.problem(other, :hides_target(name))
-  }
-
-  if outline.leaves(found, at, :noscript) { fail outline.problem(at, :target_in_noscript(name)) }
-  if attribute.name.text == "headers"
-      and (outline.leaves(found, at, :table) or outline.leaves(at, found, :table)) {
-    fail outline.problem(at, :header_in_other_table(name))
-  }
-
-  found
-}
-
-// A browser ignores a reference that leads to the wrong kind of element.
-fn is_right_kind(outline: Outline, at: Size, attribute: Str, target: Element) -> Bool {
-  match attribute {
-    "form" => target.tag is :form
-    "list" => target.tag is :datalist
-    "headers" => target.tag is :th | :td
-    "usemap" => target.tag is :map
-    "popovertarget" => target.has("popover")
-    else => is_drawable(outline, at, attribute, target.tag)
-  }
-}
-
-fn is_field(element: Element) -> Bool {
-  element.tag is :button | :input | :meter | :output | :progress | :select | :textarea
-    and not element.is_hidden_input()
-}
-
-// A label's field is the one that it names, or else the first that it holds. It may hold no other.
-fn check_label(outline: Outline, ids: Ids, at: Size, label: Element) fails Problem {
-  proved require outline.is_tree(), ids.is_sound(outline), at < outline.items.size
-  proved require outline.items[at].content is :element(element) and identical(element, label)
-
-  claim if succeeds { has_one_field(outline, at) }
-
-  var field: Size? = none
-  if label.attributes.first_where(attribute => attribute.name.text == "for") is some(named) {
-    field = target(outline, ids, at, named, named.value)
-  }
-
-  spec named_field = field
-  for inner in at + 1..outline.items[at].end {
-    invariant every done in at + 1..inner {
-      if has_field_at(outline, done) { field == done }
-    }
-
-    invariant field == named_field
-      or (named_field is none
-        and field is some(held)
-        and at < held < inner
-        and has_field_at(outline, held))
-
-    :element(element) = outline.items[inner].content else continue
-    if not is_field(element) { continue }
-    if field is some(own) and own != inner { fail outline.problem(inner, :not_the_labels_field) }
-    field = inner
-  }
-
-  found = field else fail outline.problem(at, :label_without_field)
-  if outline.leaves(found, at, :noscript) { fail outline.problem(at, :field_in_noscript) }
 }

@@ -6,17 +6,16 @@ import ./base { stays_on_page }
 import ./blocks { has_sound_json }
 import ./ids { Ids, is_word }
 import ./indenting { Breaks, Layout, leaves_text_alone }
+import ./labels { has_one_field }
 import ./listing { listing_of }
 import ./loops { has_no_loop }
 import ./nesting { has_no_known_misnesting, has_no_stray_svg, keeps_text_apart }
 import ./nodes { Attribute, Element, Node }
 import ./outline { Whole }
 import ./reading { is_read_as_planned, is_within_model }
-import ./references {
-  as_reference, can_mean, has_field_at, is_resolved, is_rewritten, has_one_field, names_in,
-  needs_no_target,
-}
+import ./references { as_reference, is_resolved, is_rewritten, names_in }
 import ./spelling { html_of, value_of, written_value }
+import ./targets { can_mean, has_field_at, needs_no_target }
 import ./writer { Plan }
 
 part proofs/rules
