@@ -1,10 +1,12 @@
 // Decides whether each element and text may stand where it does. Throughout, `ancestors` lists the
-// elements around it, outermost first.
+// elements around it, outermost first, and `is_in_option_list` says that the last of those is a
+// `datalist` with an `option` as a child.
 
+import ./holders { Holder }
 import ./nodes { Element }
 import ./outline { Outline, agree }
 import ./problems { Problem, Reason }
-import ./tags { Category, Contents, Tag, excludes, names_part }
+import ./tags { Tag, excludes }
 
 part proofs/nesting
 
@@ -53,7 +55,7 @@ spec fn needs_svg(tag: Tag) -> Bool {
 spec fn is_svg_name(tag: Tag) -> Bool { needs_svg(tag) or tag is :svg | :a | :title }
 
 // Opens an element, or returns why it can't go here.
-fn OpenElements.open(edit self, element: Element) -> Reason? {
+fn OpenElements.open(edit self, element: Element, is_in_option_list: Bool) -> Reason? {
   claim if result is none and (old @tags).last() is some(parent) {
     not is_childless(parent) and parent is not :textarea | :title | :desc
   }
@@ -61,7 +63,7 @@ fn OpenElements.open(edit self, element: Element) -> Reason? {
   claim if result is none and needs_svg(element.tag) { ends_in_svg(old @tags) }
   claim @tags == if result is none { old @tags + [element.tag] } else { old @tags }
 
-  if element_refusal(@tags, element) is some(reason) { return reason }
+  if element_refusal(@tags, element, is_in_option_list) is some(reason) { return reason }
   @tags.push(element.tag)
   none
 }
@@ -153,18 +155,16 @@ internal fn check_nesting(outline: Outline) fails Problem {
     invariant every done in 0..at { has_svg_host(outline, done) }
 
     if item.content is :top { continue }
-    if option_lists.has(item.parent) and outline.tag(at) is not some(:option | :script) {
-      fail outline.problem(at, :not_allowed_in(:datalist))
-    }
-
     prove item.parent == 0 or agree(item.parent, outline.items[item.parent], at, item)
     around.close_to(item.depth)
     prove around.tags.size == item.depth
     prove item.parent == 0 or outline.tag(item.parent) == around.tags.last()
+
+    is_in_option_list = option_lists.has(item.parent)
     refusal = if item.content is :element(element) {
-      around.open(element)
+      around.open(element, is_in_option_list)
     } else {
-      text_refusal(around.tags)
+      text_refusal(around.tags, is_in_option_list)
     }
 
     if refusal is some(reason) { fail outline.problem(at, reason) }
@@ -173,8 +173,9 @@ internal fn check_nesting(outline: Outline) fails Problem {
   proof hosts_lead_to_svg(outline, outline.items.size)
 }
 
-// A `datalist` holds either options and scripts, or phrasing. Returns the positions of those that
-// have an option as a child.
+// Returns the position of each `datalist` that has an option as a child. That depends on siblings,
+// but it isn't left to order.stet, since a stray child has to be reported in its turn among the
+// other problems with nesting.
 fn datalists_with_options(outline: Outline) -> Set<Size> {
   var found = Set<Size>()
   for at, item in outline.items {
@@ -187,22 +188,24 @@ fn datalists_with_options(outline: Outline) -> Set<Size> {
 }
 
 // Even empty text is refused where text can't go, so that the answer doesn't depend on the data.
-fn text_refusal(ancestors: [Tag]) -> Reason? {
+fn text_refusal(ancestors: [Tag], is_in_option_list: Bool = false) -> Reason? {
   claim if result is none and ancestors.last() is some(parent) { not is_childless(parent) }
 
-  host = host_of(ancestors) else return :not_a_page
-  if host.holds is :text | :phrasing | :flow { none } else { :not_allowed_in(host.tag) }
+  host = host_in(ancestors) else return :not_a_page
+  if holder_at(ancestors, host, is_in_option_list).admits_text() { return none }
+  :not_allowed_in(ancestors[host])
 }
 
-fn element_refusal(ancestors: [Tag], element: Element) -> Reason? {
+fn element_refusal(ancestors: [Tag], element: Element, is_in_option_list: Bool = false) -> Reason? {
   claim if result is none and ancestors.last() is some(parent) {
     not is_childless(parent) and parent is not :textarea | :title | :desc
   }
 
   tag = element.tag
-  host = host_of(ancestors) else return if tag is :html { none } else { :not_a_page }
-  if not is_named_part(ancestors, tag) and not admits(host, element) {
-    return :not_allowed_in(host.tag)
+  host = host_in(ancestors) else return if tag is :html { none } else { :not_a_page }
+  if not holder_at(ancestors, host, is_in_option_list).admits(element)
+      and not holder_at(ancestors, ancestors.size - 1, is_in_option_list).has_part(tag) {
+    return :not_allowed_in(ancestors[host])
   }
 
   for ancestor in reverse ancestors {
@@ -215,35 +218,14 @@ fn element_refusal(ancestors: [Tag], element: Element) -> Reason? {
   none
 }
 
-// The nearest ancestor that isn't transparent, which decides what may be inside it.
-data Host { tag: Tag, holds: Contents }
-
-fn host_of(ancestors: [Tag]) -> Host? {
-  at = try ancestors.find_last_where(tag => tag.holds is not :transparent)
-  tag = ancestors[at]
-  is_term_group = at > 0 and ancestors[at - 1] is :dl and tag is :div
-  Host { tag, holds: if is_term_group { :parts } else { tag.holds } }
+// Returns the index of the *host*, which is the nearest ancestor that isn't transparent. It decides
+// what may be inside it, apart from the parent's own parts.
+fn host_in(ancestors: [Tag]) -> Size? {
+  ancestors.find_last_where(tag => tag.holds is not :transparent)
 }
 
-fn admits(host: Host, element: Element) -> Bool {
-  is_microdata = element.tag is :meta and element.has("itemprop")
-  category: Category = if is_microdata { :phrasing } else { element.tag.category }
-  match category {
-    :phrasing => host.holds is :phrasing | :flow
-    :block =>
-      host.holds is :flow or (host.tag.also_holds_headings() and element.tag.is_heading_content())
-    :part => false
-  }
-}
-
-fn is_named_part(ancestors: [Tag], tag: Tag) -> Bool {
-  match ancestors {
-    [.., :dl, :div] => tag is :dt | :dd | :script
-    [.., :head, :noscript] => tag is :link | :meta | :style
-    [.., host, :a] if host.is_always_svg() => names_part(host, tag)
-    [.., parent] => names_part(parent, tag)
-    [] => false
-  }
+fn holder_at(ancestors: [Tag], index: Size, is_in_option_list: Bool) -> Holder {
+  Holder.of(ancestors[index], ancestors.get(index - 1), is_in_option_list)
 }
 
 // Whether an element takes clicks of its own, which would compete with a link or button around it.

@@ -14,6 +14,10 @@ pub type Category = phrasing | block | part
 // - `phrasing`: text and phrasing elements.
 // - `flow`: those, and blocks.
 // - `transparent`: whatever its parent may.
+//
+// A few elements differ from their row. A `summary` or a `legend` also holds headings, a `div` in a
+// `dl` only terms and descriptions, and a `datalist` that has an option no phrasing. holders.stet
+// has all the exceptions.
 pub type Contents = void | parts | text | phrasing | flow | transparent
 
 pub table Tag    | category: Category | holds: Contents {
@@ -155,9 +159,6 @@ internal fn Tag.is_heading(self) -> Bool { self is :h1 | :h2 | :h3 | :h4 | :h5 |
 
 internal fn Tag.is_heading_content(self) -> Bool { @is_heading() or self is :hgroup }
 
-// Unlike a part, such a heading may be inside a transparent element.
-internal fn Tag.also_holds_headings(self) -> Bool { self is :summary | :legend }
-
 internal fn Tag.is_section(self) -> Bool { self is :article | :aside | :nav | :section }
 
 internal fn Tag.is_shape(self) -> Bool {
@@ -180,8 +181,8 @@ internal fn Tag.is_always_svg(self) -> Bool {
 }
 
 // The children that an element takes by name, whatever its contents are. These rows and the next
-// table's follow the HTML standard, except that a `tr` or a `col` isn't a part of a `table`, since
-// a browser would put another element between the two.
+// table's follow the HTML standard, apart from the differences that README.md lists under "Limits".
+// For one, a `tr` isn't a part of a `table`, since a browser would put a `tbody` between the two.
 internal table names_part(parent: Tag, child: Tag) -> Bool {
   :html                      | :head or :body                         => true
   :head                      | :title or :base or :meta or :link or :style or :script or :noscript => true
