@@ -1,5 +1,6 @@
 // Checks the order and the number of an element's children, once each is known to be allowed there.
 
+import ./holders { Holder }
 import ./outline { Outline }
 import ./problems { Problem }
 import ./tags { Tag }
@@ -11,7 +12,6 @@ table stage(parent: Tag, child: Tag?) -> Int {
   :table                       | some(:colgroup) => 1
   :table                       | some(:thead)    => 2
   :table                       | some(:tbody)    => 3
-  :div                         | some(:dt)       => 0
   :details                     | some(:summary)  => 0
   :fieldset                    | some(:legend)   => 0
   :audio or :video or :picture | some(:source)   => 0
@@ -41,35 +41,41 @@ internal fn check_order(outline: Outline) fails Problem {
   if outline.whole is :page { check_top(outline) }
   for at, item in outline.items {
     :element(element) = item.content else continue
-    if not has_ordered_children(element.tag, outline.tag(item.parent)) { continue }
-
-    // Where an element holds only parts, a script may stand anywhere among them.
-    var children = outline.children(at).map(child => Child { at: child, tag: outline.tag(child) })
-    if element.tag.holds is :parts or element.tag is :div {
-      children.retain(child => child.tag is not some(:script))
-    }
-
-    check_stages(outline, at, element.tag, children)
-    match element.tag {
-      :dl => check_term_list(outline, at, children)
-      :div => check_term_group(outline, at, children)
-      :figure => check_figure(outline, children)
-      :hgroup => check_heading_group(outline, at, children)
+    holder = Holder.of(element.tag, outline.tag(item.parent))
+    match holder {
+      :term_group => check_term_group(outline, at, children_of(outline, at, holder))
+      :ordinary(tag) if has_ordered_children(tag) =>
+        check_children(outline, at, tag, children_of(outline, at, holder))
       else => {}
     }
   }
 }
 
-table has_ordered_children(tag: Tag, parent: Tag?) -> Bool {
-  :html or :head or :table or :dl or :hgroup or :picture | _ => true
-  :details or :fieldset or :figure or :audio or :video | _ => true
-  :div | some(:dl) => true
-  _    | _         => false
+fn has_ordered_children(tag: Tag) -> Bool {
+  tag is :html | :head | :table | :dl | :hgroup | :picture | :details | :fieldset | :figure | :audio
+    | :video
+}
+
+// Where an element holds only parts, a script may stand anywhere among them, so it's left out.
+fn children_of(outline: Outline, at: Size, holder: Holder) -> List<Child> {
+  var children = outline.children(at).map(child => Child { at: child, tag: outline.tag(child) })
+  if holder.holds() is :parts { children.retain(child => child.tag is not some(:script)) }
+  children
 }
 
 fn check_top(outline: Outline) fails Problem {
   roots = outline.children(0)
   if roots.size != 1 { fail outline.problem(roots.get(1) else 0, :not_a_page) }
+}
+
+fn check_children(outline: Outline, at: Size, parent: Tag, children: [Child]) fails Problem {
+  check_stages(outline, at, parent, children)
+  match parent {
+    :dl => check_term_list(outline, at, children)
+    :figure => check_figure(outline, children)
+    :hgroup => check_heading_group(outline, at, children)
+    else => {}
+  }
 }
 
 fn check_stages(outline: Outline, at: Size, parent: Tag, children: [Child]) fails Problem {
@@ -97,10 +103,21 @@ fn check_term_list(outline: Outline, at: Size, children: [Child]) fails Problem 
     fail outline.problem(stray.at, :not_allowed_in(:dl))
   }
 
-  if not has_groups { check_term_group(outline, at, children) }
+  if not has_groups { check_term_ends(outline, at, children) }
 }
 
+// A group has all its terms before its descriptions.
 fn check_term_group(outline: Outline, at: Size, children: [Child]) fails Problem {
+  for index in 1..children.size {
+    if children[index - 1].tag is some(:dd) and children[index].tag is some(:dt) {
+      fail outline.problem(children[index].at, :out_of_order)
+    }
+  }
+
+  check_term_ends(outline, at, children)
+}
+
+fn check_term_ends(outline: Outline, at: Size, children: [Child]) fails Problem {
   if children.first()?.tag is not some(:dt) { fail outline.problem(at, :missing_child(:dt)) }
   if children.last()?.tag is not some(:dd) { fail outline.problem(at, :missing_child(:dd)) }
 }

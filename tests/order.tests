@@ -59,6 +59,8 @@ test "each term has a description" {
   expect outcome(holding(:dl, [:dd])) == "dl: this needs a child dt"
   expect outcome(holding(:dl, [:dt, :dd, :dt])) == "dl: this needs a child dd"
   expect outcome(el(:dl, [pair, el(:dt), el(:dd)])) == "dl > dt: this isn't allowed in dl"
+  expect outcome(el(:dl, [holding(:div, [:dt, :dd, :script, :dt, :dd])]))
+    == "dl > div > dt[2]: this is out of order among its siblings"
   expect not is_accepted(el(:dl, [holding(:div, [:dt, :dd, :dt, :dd])]))
 }
 
