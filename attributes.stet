@@ -1,7 +1,7 @@
 // Checks each element's attributes, and merges those that are lists.
 
 import ./addresses { has_safe_scheme, is_inline_image, stays_on_site }
-import ./blocks { block_refusal, keeps_block_inert }
+import ./data_blocks { data_block_refusal, keeps_data_inert }
 import ./escape { escaped, escaping_is_one_to_one }
 import ./names { AttributeName }
 import ./nodes { Attribute }
@@ -17,7 +17,7 @@ internal spec fn has_no_outside_code(outline: Outline) -> Bool {
     if item.content is :element(element) {
       every attribute in element.attributes {
         is_harmless(element.tag, attribute)
-          and (element.source is not some(:json(_)) or keeps_block_inert(attribute))
+          and (element.source is not some(:json(_)) or keeps_data_inert(attribute))
       }
     }
   }
@@ -48,7 +48,7 @@ internal fn check_attributes(outline: Outline) fails Problem {
     if element.tag is :svg { svg_end = max(svg_end, item.end) }
     is_svg = at < svg_end
     for index, attribute in element.attributes {
-      if element.source is some(:json(_)) and block_refusal(attribute) is some(reason) {
+      if element.source is some(:json(_)) and data_block_refusal(attribute) is some(reason) {
         fail outline.problem(at, reason)
       }
 

@@ -10,8 +10,8 @@ import markup { escape_for_script_spec }
 part proofs/json_reading
 
 // Whether whatever reads `written` from a page gets the value that was `given`. Only a < could end
-// a block or hide its end, and only an ESC could change the character set. A browser replaces a
-// NUL.
+// a data block or hide its end, and only an ESC could change the character set. A browser replaces
+// a NUL.
 internal spec fn carries_value(written: [u8], given: [u8]) -> Bool {
   (every c in written { c is not '<' | 0x1b | 0 })
     and is_valid(written)

@@ -3,9 +3,9 @@
 
 import ./attributes { has_no_outside_code, is_list }
 import ./base { stays_on_page }
-import ./blocks { has_sound_json }
 import ./ids { Ids, is_word }
 import ./indenting { Breaks, Layout, leaves_text_alone }
+import ./json_checking { has_sound_json }
 import ./labels { has_one_field }
 import ./listing { listing_of }
 import ./loops { has_no_loop }

@@ -5,10 +5,10 @@ pub module
 
 import ./addresses
 import ./attributes { check_attributes }
-import ./blocks { check_json }
 import ./code
 import ./ids { Ids }
 import ./indenting
+import ./json_checking { check_json }
 import ./loops { check_loops }
 import ./names
 import ./nesting { check_nesting }
