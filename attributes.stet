@@ -1,9 +1,8 @@
-// Checks each element's attributes, and merges those that are lists.
+// Checks each element's attributes.
 
 import ./addresses { has_safe_scheme, is_inline_image, stays_on_site }
 import ./data_blocks { data_block_refusal, keeps_data_inert }
-import ./escape { escaped, escaping_is_one_to_one }
-import ./names { AttributeName }
+import ./merging { is_list }
 import ./nodes { Attribute }
 import ./outline { Outline }
 import ./paints { has_stray_url, reference_in }
@@ -86,46 +85,4 @@ table is_safe_address(tag: Tag, address: Str) -> Bool {
   :linearGradient or :radialGradient | _ => stays_on_site(address)
   :img                               | _ => has_safe_scheme(address) or is_inline_image(address)
   _                                  | _ => has_safe_scheme(address)
-}
-
-// Whether an element may be given this attribute several times, to have the words merged.
-internal fn is_list(tag: Tag, name: AttributeName) -> Bool {
-  if tag is :label and name.text == "for" { return false }
-  name.role is :classes | :references
-}
-
-internal spec fn first_uses(words: [List<u8>]) -> [List<u8>] {
-  last = words.last() else return []
-  earlier = words[..words.size - 1]
-  if earlier.has(last) { first_uses(earlier) } else { first_uses(earlier) + [last] }
-}
-
-// Returns each word once, in the order in which they first appear.
-internal fn merge(words: [Str]) -> List<Str> {
-  proved require every word in words { not word.has(0) }
-
-  claim result == first_uses(words)
-  claim every word in words { result.has(word) }
-  claim every word in result { words.has(word) }
-  claim every i in 0..result.size {
-    every j in 0..i { escaped(result[i].bytes) != escaped(result[j].bytes) }
-  }
-
-  var seen = Set<Str>(), merged = List<Str>()
-  for done, word in words {
-    invariant merged == first_uses(words[..done])
-    invariant every other in words { seen.has(other) == words[..done].has(other) }
-
-    if seen.has(word) { continue }
-    seen.add(word)
-    merged.push(word)
-  }
-
-  prove every i in 0..merged.size {
-    every j in 0..i { escaped(merged[i].bytes) != escaped(merged[j].bytes) }
-  } by {
-    escaping_is_one_to_one(merged[i].bytes, merged[j].bytes)
-  }
-
-  merged
 }

@@ -2,11 +2,11 @@
 // and its labels, so that the first of all those problems on the page is the one that's reported.
 
 import ./addresses { as_read }
-import ./attributes { is_list }
 import ./base { check_under_base, has_base, stays_on_page }
 import ./drawings { has_gradient_at, is_drawn }
 import ./ids { Ids }
 import ./labels { check_label, has_one_field }
+import ./merging { is_list }
 import ./nodes { Attribute }
 import ./outline { Outline }
 import ./paints { reference_in }

@@ -1,7 +1,7 @@
 // The rules of SPEC.md, as they're claimed of the HTML that `render_page` and `render_part` return.
 // Nothing here runs.
 
-import ./attributes { has_no_outside_code, is_list }
+import ./attributes { has_no_outside_code }
 import ./base { stays_on_page }
 import ./ids { Ids, is_word }
 import ./indenting { Breaks, Layout, leaves_text_alone }
@@ -9,6 +9,7 @@ import ./json_checking { has_sound_json }
 import ./labels { has_one_field }
 import ./listing { listing_of }
 import ./loops { has_no_loop }
+import ./merging { is_list }
 import ./nesting { has_no_known_misnesting, has_no_stray_svg, keeps_text_apart }
 import ./nodes { Attribute, Element, Node }
 import ./outline { Whole }

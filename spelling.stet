@@ -2,8 +2,8 @@
 // proved to agree with it. All that a caller gave as a text or a value goes through `escaped`.
 
 import markup { escape_for_script_spec }
-import ./attributes { first_uses, is_list }
 import ./escape { escaped }
+import ./merging { first_uses, is_list, without_nuls }
 import ./nodes { Element }
 import ./writer { Plan }
 
@@ -119,10 +119,6 @@ internal spec fn words_of(
   before = words_of(plan, at, element, name, count - 1)
   if element.attributes[count - 1].name.text != name { return before }
   before + value_of(plan, at, element, count - 1).word_list()
-}
-
-internal spec fn without_nuls(words: [List<u8>]) -> [List<u8>] {
-  words.map(word => word.replace("\0", "\u{fffd}"))
 }
 
 internal spec fn value_of(plan: Plan, at: Size, element: Element, index: Size) -> [u8] {

@@ -1,15 +1,15 @@
 // Writes an outline that has been checked.
 
 import markup { json_for_script }
-import ./attributes { first_uses, is_list, merge }
 import ./escape { add_escaped, escaped }
 import ./indenting { Breaks }
+import ./merging { is_list, merged_list }
 import ./nodes { Attribute, Element }
 import ./outline { Outline }
 import ./references { Rewrites }
 import ./spelling {
   attributes_html, html_at, html_between, html_of, leads_with_line_feed, new_line, value_of,
-  without_nuls, words_of, written_value,
+  words_of, written_value,
 }
 
 // A page, with the ids, references and line breaks that were chosen for it.
@@ -124,20 +124,6 @@ fn Plan.gather_words(self, at: Size, element: Element, name: Str) -> List<Str> {
   }
 
   words
-}
-
-// A NUL is written as U+FFFD, so it's replaced before the words are compared.
-fn merged_list(words: [Str]) -> Text {
-  claim result.bytes == first_uses(without_nuls(words)).join(" ")
-
-  if not words.any(word => word.has(0)) {
-    prove without_nuls(words) == words
-    return merge(words).join(" ")
-  }
-
-  replaced = words.map(word => word.replace("\0", "\u{fffd}"))
-  written = replaced.map(word => word[..])
-  merge(written).join(" ")
 }
 
 fn write_attribute(edit out: Text, name: Str, value: Str) {
