@@ -1,4 +1,5 @@
-// The one way in which outside text gets into the output.
+// Escapes each text and each attribute's value. The only other outside text in the output is a data
+// block's JSON, which the writer escapes with std's `json_for_script`.
 
 part proofs/escape
 
@@ -35,8 +36,11 @@ spec fn numbered_character(reference: [u8]) -> List<u8>? {
 // of another character, and only after an ESC.
 spec fn keeps_character_set(html: [u8]) -> Bool { not html.has(esc) }
 
-// Appends text for a browser to read back unchanged, as content or as a quoted attribute value.
-// HTML has no way to write a NUL, so that becomes U+FFFD.
+// Returns what a browser reads for a text or a value that's been written. HTML has no way to write
+// a NUL, so that becomes U+FFFD. Compare values in this form wherever a browser will compare them.
+internal fn replace_nuls(text: Str) -> Text { text.replace("\0", "\u{fffd}") }
+
+// Appends text for a browser to read back, as content or as a quoted attribute value.
 internal fn add_escaped(edit out: Text, text: Str) {
   spec start = (old out).size
 
@@ -52,6 +56,6 @@ internal fn add_escaped(edit out: Text, text: Str) {
   if not text.has(0) and not text.has(esc) { return out.add_html_escaped(text) }
 
   var html = ""
-  html.add_html_escaped(text.replace("\0", "\u{fffd}"))
+  html.add_html_escaped(replace_nuls(text))
   out.add(html.replace("\u{1b}", "&#27;"))
 }

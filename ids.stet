@@ -3,13 +3,13 @@
 // The id that a caller gives is a *name*. It belongs to a scope, which is the page or one copy of a
 // fragment. The page's names are written as they are, and a copy's get a prefix.
 
+import ./escape { replace_nuls }
 import ./names { Role }
 import ./outline { Outline, page_scope }
 import ./problems { Problem }
 
 // Elements are identified by their positions in the outline. `by_map_name` has the first `map` with
-// each `name` attribute, which a browser takes for an id. Its keys are the names as a browser reads
-// them, with U+FFFD for a NUL.
+// each `name` attribute, which a browser takes for an id. Its keys are as a browser reads them.
 internal type Ids {
   by_element: Map<Size, Text> = Map(),
   by_id: Map<Text, Size> = Map(),
@@ -96,7 +96,7 @@ internal fn Ids.assign(outline: Outline) -> Ids fails Problem {
     if item.content is :element(element)
         and element.tag is :map
         and element.get("name") is some(name) {
-      _ = ids.by_map_name.get_or_insert(name.replace("\0", "\u{fffd}"), at)
+      _ = ids.by_map_name.get_or_insert(replace_nuls(name), at)
     }
   }
 

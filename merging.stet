@@ -1,6 +1,6 @@
 // Merges the attributes that are lists of words, such as `class` and `aria-describedby`.
 
-import ./escape { escaped, escaping_is_one_to_one }
+import ./escape { escaped, escaping_is_one_to_one, replace_nuls }
 import ./names { AttributeName }
 import ./tags { Tag }
 
@@ -29,9 +29,9 @@ internal fn merged_list(words: [Str]) -> Text {
     return merge(words).join(" ")
   }
 
-  replaced = words.map(word => word.replace("\0", "\u{fffd}"))
-  written = replaced.map(word => word[..])
-  merge(written).join(" ")
+  replaced = words.map(word => replace_nuls(word))
+  borrowed = replaced.map(word => word[..])
+  merge(borrowed).join(" ")
 }
 
 // Returns each word once, in the order in which they first appear.
