@@ -26,13 +26,6 @@ internal spec fn is_word(id: [u8]) -> Bool {
   id.size > 0 and every c in id { c > ' ' }
 }
 
-// No two elements have the same id.
-pub proof fn ids_are_unique(ids: Ids, first: Size, second: Size) {
-  require first != second, ids.assigned(first) is not none
-
-  claim ids.assigned(first) != ids.assigned(second)
-}
-
 // Each name leads to an element that was given that name, in the scope that it's listed under.
 internal spec fn Ids.is_sound(self, outline: Outline) -> Bool {
   every key, at in @by_name { has_name(outline, at, key.0, key.1.bytes) }

@@ -1,5 +1,5 @@
-// The rules of SPEC.md, as they're claimed of the HTML that `render_page` and `render_part` return.
-// Nothing here runs.
+// All the rules that are proved of the HTML that `render_page` and `render_part` return. README.md
+// gives them in words, and says what they leave out. Nothing here runs.
 
 import ./attributes { has_no_outside_code }
 import ./base { stays_on_page }
