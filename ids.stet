@@ -1,28 +1,29 @@
 // Gives each element that has an id one that's unique on the page.
 //
 // The id that a caller gives is a *name*. It belongs to a scope, which is the page or one copy of a
-// fragment. The page's names are written as they are, and a copy's get a prefix.
+// fragment. The page's names are written as they are, and a copy's get a prefix. A `map` may also
+// have an *alias*, which is its `name` attribute, and which a browser takes for an id.
 
 import ./escape { replace_nuls }
 import ./names { Role }
 import ./outline { Outline, page_scope }
 import ./problems { Problem }
 
-// Elements are identified by their positions in the outline. `by_map_name` has the first `map` with
-// each `name` attribute, which a browser takes for an id. Its keys are as a browser reads them.
+// Elements are identified by their positions in the outline. `by_alias` has the first `map` with
+// each alias, as a browser reads it.
 internal type Ids {
   by_element: Map<Size, Text> = Map(),
   by_id: Map<Text, Size> = Map(),
   by_name: Map<(Size, Text), Size> = Map(),
-  by_map_name: Map<Text, Size> = Map(),
+  by_alias: Map<Text, Size> = Map(),
 }
   claim every at, id in @by_element { @by_id.get(id) == at }
   claim every _, at in @by_name { @by_element.has(at) }
   claim every key, _ in @by_name { key.0 != page_scope or @by_id.has(key.1) }
-  claim every _, id in @by_element { is_word(id.bytes) }
+  claim every _, id in @by_element { is_well_formed_id(id.bytes) }
 
 // An id isn't empty, and has no whitespace or NUL.
-internal spec fn is_word(id: [u8]) -> Bool {
+internal spec fn is_well_formed_id(id: [u8]) -> Bool {
   id.size > 0 and every c in id { c > ' ' }
 }
 
@@ -35,12 +36,12 @@ internal spec fn Ids.is_sound(self, outline: Outline) -> Bool {
 // is no other element's.
 internal spec fn Ids.is_complete(self, outline: Outline) -> Bool {
   every at in 0..outline.items.size {
-    @lists(outline, at, :fixed) and @lists(outline, at, :prefixed)
+    @has_recorded(outline, at, :fixed) and @has_recorded(outline, at, :prefixed)
   }
 }
 
-// Whether the item at `at` is listed under its name, if it has an id of this kind.
-spec fn Ids.lists(self, outline: Outline, at: Size, kind: Kind) -> Bool {
+// Whether the item at `at` is recorded under its name, if it has an id of this kind.
+spec fn Ids.has_recorded(self, outline: Outline, at: Size, kind: Kind) -> Bool {
   item = outline.items.get(at) else return true
   :element(element) = item.content else return true
   given = element.attributes.first_where(attribute => attribute.name.text == "id") else return true
@@ -73,14 +74,14 @@ internal fn Ids.assign(outline: Outline) -> Ids fails Problem {
 
   // The ids that have to be written as they are go first, so that the others can avoid them.
   for at in 0..outline.items.size {
-    invariant every done in 0..at { ids.lists(outline, done, :fixed) }
+    invariant every done in 0..at { ids.has_recorded(outline, done, :fixed) }
 
     ids.define(outline, at, :fixed)
   }
 
   for at in 0..outline.items.size {
-    invariant every done in 0..outline.items.size { ids.lists(outline, done, :fixed) }
-    invariant every done in 0..at { ids.lists(outline, done, :prefixed) }
+    invariant every done in 0..outline.items.size { ids.has_recorded(outline, done, :fixed) }
+    invariant every done in 0..at { ids.has_recorded(outline, done, :prefixed) }
 
     ids.define(outline, at, :prefixed)
   }
@@ -88,8 +89,8 @@ internal fn Ids.assign(outline: Outline) -> Ids fails Problem {
   for at, item in outline.items {
     if item.content is :element(element)
         and element.tag is :map
-        and element.get("name") is some(name) {
-      _ = ids.by_map_name.get_or_insert(replace_nuls(name), at)
+        and element.get("name") is some(alias) {
+      _ = ids.by_alias.get_or_insert(replace_nuls(alias), at)
     }
   }
 
@@ -103,7 +104,7 @@ internal fn Ids.has(self, scope: Size, name: Str) -> Bool { @by_name.has((scope,
 
 // Returns the id to write for an element that was given one.
 internal fn Ids.of(self, at: Size) -> Str {
-  claim @assigned(at) == result and is_word(result.bytes)
+  claim @assigned(at) == result and is_well_formed_id(result.bytes)
 
   @by_element.get(at) else panic("every element that was given an id has been assigned one")
 }
@@ -117,8 +118,8 @@ internal fn Ids.found_instead(self, target: Size, role: Role) -> Size? {
       return found
     }
 
-    // A `usemap` finds the first map that has that id or that name.
-    :map_reference => if @by_map_name.get(@of(target)) is some(found) and found < target {
+    // A `usemap` finds the first map that has that id or that alias.
+    :map_reference => if @by_alias.get(@of(target)) is some(found) and found < target {
       return found
     }
     else => {}
@@ -132,7 +133,7 @@ type Kind = fixed | prefixed
 // Records the id of the item at `at`, if it has one of this kind.
 fn Ids.define(edit self, outline: Outline, at: Size, kind: Kind) fails Problem {
   claim if (old self).is_sound(outline) { @is_sound(outline) }
-  claim if succeeds { @lists(outline, at, kind) }
+  claim if succeeds { @has_recorded(outline, at, kind) }
   claim every key, found in old @by_name { @by_name.get(key) == found }
 
   item = outline.items[at]

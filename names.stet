@@ -44,7 +44,7 @@ pub AttributeName is FromLiteral<()> {
       role: role_of(name),
       is_global: is_global(name),
       is_svg_global: is_svg_global(name),
-      is_presentation: lists(presentation_attributes, name),
+      is_presentation: has_word(presentation_attributes, name),
     }
   }
 
@@ -52,10 +52,10 @@ pub AttributeName is FromLiteral<()> {
 }
 
 internal fn AttributeName.suits(self, tag: Tag, is_svg: Bool) -> Bool {
-  if not is_svg { return @is_global or lists(own_attributes(tag), @text) }
+  if not is_svg { return @is_global or has_word(own_attributes(tag), @text) }
   @is_svg_global
     or (@is_presentation and tag is not :title | :desc)
-    or lists(own_svg_attributes(tag), @text)
+    or has_word(own_svg_attributes(tag), @text)
 }
 
 table role_of(name: Str) -> Role {
@@ -72,23 +72,30 @@ table role_of(name: Str) -> Role {
   else                                        => if is_event_handler(name) { :code } else { :plain }
 }
 
-fn is_event_handler(name: Str) -> Bool { name.strip_prefix("on") is some(event) and is_word(event) }
+fn is_event_handler(name: Str) -> Bool {
+  name.strip_prefix("on") is some(event) and is_lower_case_word(event)
+}
 
 fn is_known(name: Str) -> Bool {
-  if not is_word(name) and not keeps_capitals(name) { return false }
+  if not is_lower_case_word(name) and not keeps_capitals(name) { return false }
   is_global(name)
-    or lists(presentation_attributes, name)
-    or Tag.all.any(tag => lists(own_attributes(tag), name) or lists(own_svg_attributes(tag), name))
+    or has_word(presentation_attributes, name)
+    or Tag.all.any(
+      tag => has_word(own_attributes(tag), name) or has_word(own_svg_attributes(tag), name)
+    )
 }
 
 fn is_global(name: Str) -> Bool {
-  if name.strip_prefix("data-") is some(rest) { return is_word(rest) }
-  if name.strip_prefix("aria-") is some(rest) { return lists(aria_attributes, rest) }
-  is_event_handler(name) or lists(global_attributes, name)
+  if name.strip_prefix("data-") is some(rest) { return is_lower_case_word(rest) }
+  if name.strip_prefix("aria-") is some(rest) { return has_word(aria_attributes, rest) }
+  is_event_handler(name) or has_word(global_attributes, name)
 }
 
 fn is_svg_global(name: Str) -> Bool {
-  if lists(global_attributes, name) { return lists("class id lang role style tabindex", name) }
+  if has_word(global_attributes, name) {
+    return has_word("class id lang role style tabindex", name)
+  }
+
   is_global(name)
 }
 
@@ -107,11 +114,11 @@ fn keeps_capitals(name: Str) -> Bool {
 }
 
 // Capitals are left out because a browser would lower them, and two names could become one.
-fn is_word(text: Str) -> Bool {
+fn is_lower_case_word(text: Str) -> Bool {
   not text.is_empty() and text.bytes.all(c => c is 'a'..='z' | '0'..='9' | '-' | '_' | '.' | ':')
 }
 
-fn lists(names: Str, name: Str) -> Bool { names.words().has(name) }
+fn has_word(names: Str, name: Str) -> Bool { names.words().has(name) }
 
 const global_attributes = """
   accesskey autocapitalize autocorrect autofocus class contenteditable dir draggable enterkeyhint

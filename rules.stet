@@ -3,7 +3,7 @@
 
 import ./attributes { has_no_outside_code }
 import ./base { stays_on_page }
-import ./ids { Ids, is_word }
+import ./ids { Ids, is_well_formed_id }
 import ./indenting { Breaks, Layout, leaves_text_alone }
 import ./json_checking { has_sound_json }
 import ./labels { has_one_field }
@@ -89,7 +89,9 @@ spec fn has_right_value(plan: Plan, at: Size, element: Element, index: Size) -> 
 
   attribute = element.attributes[index]
   value = value_of(plan, at, element, index)
-  if attribute.name.text == "id" { return written_id(plan, at) == value and is_word(value) }
+  if attribute.name.text == "id" {
+    return written_id(plan, at) == value and is_well_formed_id(value)
+  }
 
   names = names_in(element.tag, attribute) else return value == attribute.value.bytes
   if needs_no_target(plan.outline, at, attribute, names) and value == attribute.value.bytes {
