@@ -41,17 +41,17 @@ fn fault_in(text: Str, max_bytes: Int = json.max_size) -> Text? {
   options = json.Options { ..strict, max_bytes }
   _ = json.parse_with(text, options) catch error {
     if error.cause is :too_deep { return "is nested more than {max_json_depth} levels deep" }
-    fault = "{error.reason}"
 
     // std decides whether a name is repeated, unless the text has half a surrogate pair. It reads
     // any such half as U+FFFD, so it can take two names for one where a browser wouldn't. Then
     // `repeats_a_name` decides, if nothing else is wrong with the text.
-    if error.cause is not :duplicate_name or not json.has_lone_surrogate(text) { return fault }
-    doc = json.parse_with(text, json.Options { ..options, allow_duplicates: true }) catch _ {
-      return fault
+    if error.cause is :duplicate_name and json.has_lone_surrogate(text) {
+      lenient = json.Options { ..options, allow_duplicates: true }
+      doc = json.parse_with(text, lenient) catch _ { return "{error.reason}" }
+      if not repeats_a_name(doc) { return none }
     }
 
-    return if repeats_a_name(doc) { fault } else { none }
+    return "{error.reason}"
   }
 
   none
