@@ -41,9 +41,6 @@
 - Every SVG element but `title` and `desc` takes the attributes for painting and text, as in the SVG
   standard. HTML's other global attributes, such as `hidden` and `title`, are refused in SVG, even
   on an `a`. `xlink:href`, `cursor`, `filter` and the markers' attributes stop the build.
-- An address may be relative, or use http, https, mailto, tel or sms, and an `img` may have a
-  `data:image/` one. That of a `script`, a `base`, a `use` or a gradient has to stay on the site.
-  `trusted` lifts these.
 - Code can't contain `</script`, `</style`, `</noscript` or `<!--`.
 
 ### Ids and references

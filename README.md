@@ -1,10 +1,30 @@
 # Well Nested HTML
 
-A Stet package that assembles HTML and inline SVG from elements and reusable fragments. It checks
-each element against a table of allowed contents, merges class lists, and gives each copy of a
-fragment its own ids. You get compact or indented HTML, or the path to what's wrong.
+Browsers quietly rearrange markup that's nested wrongly, such as a table in a paragraph or a link in
+a link, so the page that they show isn't the one that you wrote. And a fragment that's used twice
+repeats its ids, so the second copy's label leads to the first copy's field.
 
-Add it to your program with `stet add PATH/TO/THIS/FOLDER local/wellnested`. It needs no grants.
+This Stet package saves you from both. You build a page from elements and reusable fragments, in
+HTML and inline SVG. It checks each element against a table of allowed contents, gives each copy of
+a fragment its own ids, merges class lists and escapes text. You get compact or indented HTML, or
+the path to what's wrong.
+
+Before you put what a visitor typed in an attribute, read
+[Where to keep visitors' text out](#where-to-keep-visitors-text-out). The last two sections give the
+[limits](#limits), and say [what's proved and what's only tested](#whats-proved-and-whats-tested).
+
+## A first program
+These commands make a program and add the package to it. Run them outside this folder, with its path
+in place of `PATH/TO/THIS/FOLDER`. The package needs no grants.
+
+```sh
+stet new shop tool empty
+cd shop
+stet add PATH/TO/THIS/FOLDER local/wellnested
+```
+
+Replace src/main.stet with this. It puts two copies of a field in a form, and then in a paragraph,
+where they don't belong.
 
 ```stet
 import local/wellnested { Node, attribute, class, element, fragment, group, id, render_part, text }
@@ -21,6 +41,7 @@ fn main() {
   Console.print(render_part(element(:p, [], [fields])) catch problem { "{problem}" })
 }
 ```
+Then `stet run` prints the form, in which each label has its own field, and the path to the mistake:
 ```text
 <form>
   <div class="field wide"><label for="field-1-input">Name</label><input id="field-1-input" name="name"></div>
@@ -28,41 +49,66 @@ fn main() {
 </form>
 p > field() > div: this isn't allowed in p
 ```
-demo/main.stet makes a whole page.
+To see a whole page, run `stet run demo/main.stet` in this folder.
 
 ## The calls
 | Call | What it does |
 |-|-|
-| `element(:tag, attributes, children)` | An element. Both lists may be left out. |
-| `text(s)` | Text from anywhere, which is escaped. |
-| `group(nodes)` | Several nodes, or none, where one is expected. |
-| `fragment(name, nodes)` | A reusable piece. Each copy has its own ids, written as `name-2-id`. |
-| `slot(nodes)` | In a fragment, what its caller passed in. Those nodes keep the caller's ids. |
-| `attribute("name", value)`, `flag("name", is_on)` | An attribute. The name is a literal, and a misspelled one stops the build. |
-| `class(names)`, `node.with_class(names)` | Classes. However many lists an element gets, they're merged. |
-| `id(name)` | An id. `for`, `aria-describedby`, `href="#name"` and the other references follow it. |
-| `attribute.on_page()` | In a fragment, makes an id or a reference the page's and not the copy's. |
-| `script(code)`, `style_sheet(code)`, `trusted("onclick", code)` | Code, which has to be a literal with no interpolation. |
-| `data_block(json, attributes)` | A `script` that holds JSON text from anywhere. The attributes may be left out. |
-| `is_safe_link(address)` | Whether a visitor's address can be a link. One that can't has the page refused. |
-| `node.unindented()` | Keeps indenting away from a block that your style sheet makes inline, hidden or preformatted. |
-| `render_page(node, layout)` | A document, from one `html` element. The layout is `:compact` (the default) or `:indented`. |
-| `render_part(node, layout)` | The same for what a `body` may hold. |
+| `element(:tag, attributes, children)` | It makes an element. Both lists may be left out. |
+| `text(s)` | It takes text from anywhere, which is escaped. |
+| `group(nodes)` | It puts several nodes, or none, where one is expected. |
+| `fragment(name, nodes)` | It makes a reusable piece. Each copy has its own ids, written as `name-2-id`. |
+| `slot(nodes)` | In a fragment, it holds what the caller passed in. Those nodes keep the caller's ids. |
+| `attribute("name", value)`, `flag("name", is_on)` | Each makes an attribute. The name is a literal, and a misspelled one stops the build. |
+| `class(names)`, `node.with_class(names)` | Each adds classes. However many lists an element gets, they're merged. |
+| `id(name)` | It gives an id. `for`, `aria-describedby`, `href="#name"` and the other references follow it. |
+| `attribute.on_page()` | In a fragment, it makes an id or a reference the page's and not the copy's. |
+| `script(code)`, `style_sheet(code)`, `trusted("onclick", code)` | Each takes code, which has to be a literal with no interpolation. |
+| `data_block(json, attributes)` | It makes a `script` that holds JSON text from anywhere. The attributes may be left out. |
+| `is_safe_link(address)` | It says whether a visitor's address can be a link. |
+| `node.unindented()` | It keeps indenting away from a block that your style sheet makes inline, hidden or preformatted. |
+| `render_page(node, layout)` | It returns a document, from one `html` element. The layout is `:compact` (the default) or `:indented`. |
+| `render_part(node, layout)` | It does the same for what a `body` may hold. |
 
-Both fail with a `Problem`, which has a `path` and a `reason`. The result is a Text, to be sent as
-UTF-8. In a Stet server, pass it to `markup.any_html` to get an `Html`.
+The last two return a Text, to be sent as UTF-8, or fail with a `Problem`, which has a `path` and a
+`reason`. In a Stet server, pass the Text to `markup.any_html` to get an `Html`.
+
+## Where to keep visitors' text out
+What a visitor typed can never become a tag or another attribute. But an attribute's value is only
+checked for ids and unsafe addresses, and some values can do harm as they are. **Keep visitors' text
+out of all of these,** since the package accepts it there without `trusted`:
+
+- A form's `action`, a `formaction`, and the address of an `iframe`, an `object`, an `embed` or a
+  style sheet may all name another site. So may a refresh in a `meta`.
+- The address of a script or a `use` has to stay on your site, but may name any file there, such as
+  one that a visitor uploaded.
+- A `base`'s `href` has to stay on your site too, but it moves every script that has a relative
+  address.
+- The addresses in a `srcset`, an `imagesrcset` or a `ping` aren't checked.
+- A `style` isn't checked, and in a `mask`, CSS has other ways to name a picture than `url`.
+- A `data-` attribute is code if your scripts run it.
+
+An address is safe if it's relative, or uses http, https, mailto, tel or sms, and an `img` may also
+have a `data:image/` one. That of a script, a `base`, a `use` or a gradient has to stay on the site.
+`trusted` lifts these rules. An unsafe address is never quietly replaced. It has the whole page
+refused, so ask `is_safe_link` before you make a link of a visitor's address.
 
 ## Inline SVG
 An `svg` stands wherever a `span` may, and is built with the same calls. Names keep SVG's capitals.
 Each copy of this logo has its own gradient:
 
 ```stet
+import local/wellnested { Node, attribute, element, fragment, id, render_part }
+
 fn logo() -> Node {
   circle = element(:circle, [attribute("r", "4"), attribute("fill", "url(#g) red")])
   gradient = element(:linearGradient, [id("g")], [element(:stop, [attribute("offset", "0")])])
   fragment("logo", [element(:svg, [attribute("viewBox", "-4 -4 8 8")], [circle, gradient])])
 }
+
+fn main() { Console.print(render_part(logo())) }
 ```
+It prints:
 ```text
 <svg viewBox="-4 -4 8 8"><circle r="4" fill="url(#logo-1-g) red"></circle><linearGradient id="logo-1-g"><stop offset="0"></stop></linearGradient></svg>
 ```
@@ -95,12 +141,17 @@ A data block gives JSON to a script or a search engine. It stands wherever a `sc
 a script's attributes apart from `src`. This one is JSON-LD, with the name quoted by Stet's `json`:
 
 ```stet
+import json
+import local/wellnested { Node, attribute, data_block, render_part }
+
 fn product_data(name: Str) -> Node {
   about = `{"@context": "https://schema.org", "@type": "Product", "name": ` + json.quote(name) + "}"
   data_block(about, [attribute("type", "application/ld+json")])
 }
+
+fn main() { Console.print(render_part(product_data("Tea & cake"))) }
 ```
-For the name `Tea & cake`, it gives:
+It prints:
 ```text
 <script type="application/ld+json">{"@context": "https://schema.org", "@type": "Product", "name": "Tea \u0026 cake"}</script>
 ```
@@ -136,10 +187,8 @@ most 100 deep, and has to be under 1 GiB. Anything else is refused as `invalid_j
   - A `link` may be in the `body` whatever its `rel` is.
   - An element's attributes don't narrow what it holds. So a `video` with a `src` may hold a
     `source`, a `colgroup` with a `span` a `col`, and a `time` with no `datetime` an element.
-- An attribute's value is only checked for ids and unsafe addresses, and the addresses in a
-  `srcset`, an `imagesrcset` or a `ping` aren't checked. So keep visitors' text out of those,
-  `style`, the address of a script, a style sheet or a `use`, a refresh in a `meta`, a `mask` (where
-  CSS has other ways to name a picture than `url`), and any `data-` attribute that your scripts run.
+- Some attributes accept values that can do harm. They're listed under
+  [Where to keep visitors' text out](#where-to-keep-visitors-text-out).
 - Ids are unique within one call, and a part can't refer to the page that it's put in, so join nodes
   and not rendered text. A fragment reaches outside itself only by `on_page`, though a label with no
   `for` may hold a field from a slot or another fragment.
