@@ -220,7 +220,7 @@ These gaps apply to every rule:
 - **The proofs know nothing of your style sheets or scripts.**
 
 ### Text stays text
-Proved:
+These are proved:
 - Every text and attribute value is escaped. What's written for it has no angle bracket or quote,
   and no ESC, which could switch a browser to another character set.
 - It decodes to what you gave, unless it had a NUL.
@@ -229,43 +229,46 @@ Proved:
 - An event handler or a `srcdoc` has to be `trusted`. So does an `href`, `src`, `action`,
   `formaction`, `cite`, `poster` or `data` whose address the package finds unsafe.
 
-Only tested: which addresses it finds unsafe, such as a `javascript:` one. That a NUL reads back as
-U+FFFD. That the build stops at a misspelled name, at a name or code that isn't a literal, and at
-code that could end its element.
+These are only tested:
+- The package finds the right addresses unsafe, such as a `javascript:` one.
+- A NUL reads back as U+FFFD.
+- The build stops at a misspelled name, at a name or code that isn't a literal, and at code that
+  could end its element.
 
 ### A browser reads the tags that you meant
-Proved, for simple parts only: Stet's model of how a browser reads HTML finds just your tags and
+For simple parts, it's proved that Stet's model of how a browser reads HTML finds just your tags and
 attributes.
 
-Only tested: the same for any whole page, and for a part that has either of these:
+That's only tested for any whole page, and for a part that has either of these:
 - a data block, `script`, `iframe`, `textarea`, `noscript` or `title`
 - a capital, `_`, `.` or `:` in the name of a tag or an attribute, as most SVG has in `viewBox`
 
 ### A browser keeps your tree
-Proved:
+These are proved:
 - No link, button, form or label is inside another of its kind, at any depth.
 - No table, list, heading or other block is inside a paragraph, apart from an `hr` in a `select`.
 - Only SVG's elements are inside an `svg`, and those that HTML doesn't have are never outside one.
 - A `title` or a `desc` holds only text.
 
-Only tested: every other rule on what may hold what, the order of children and the limits on depth.
+Every other rule on what may hold what is only tested, and so are the order of children and the
+limits on depth.
 
 ### Ids are unique
-Proved: no two elements are written with the same id.
+It's proved that no two elements are written with the same id.
 
-Only tested: how an id is spelled, that the page's own are written as you gave them, and that giving
-one twice is refused.
+How an id is spelled is only tested. So are the rules that the page's own are written as you gave
+them, and that giving one twice is refused.
 
 ### Labels find their field
-Proved:
+These are proved:
 - A label's `for` leads to the field that has that id in the label's own copy of a fragment. A label
   outside every fragment may also lead to a field whose id is `on_page`.
 - Every label names a field or holds one, and holds no other.
 
-Only tested: telling that an `input` is hidden, and so isn't a field.
+Telling that an `input` is hidden, and so isn't a field, is only tested.
 
 ### References find their target
-Proved:
+These are proved:
 - Each name in a reference leads to the element that was given that id in the same copy, or in the
   page if the reference is `on_page`.
 - Other values are kept, apart from ids and merged lists.
@@ -276,12 +279,13 @@ Proved:
 - Nothing outside a `noscript` refers to an element inside it, or is the label of a field inside it.
 - A cell and its `headers` have the same nearest table.
 
-Only tested: reading the name from an address or a `url(#name)` as a browser would. That `form`,
-`list`, `headers`, `usemap` and `popovertarget` lead to the right kind of element. That a browser
-won't find another element in place of the target.
+These are only tested:
+- The name in an address or a `url(#name)` is read as a browser would read it.
+- `form`, `list`, `headers`, `usemap` and `popovertarget` lead to the right kind of element.
+- A browser won't find another element in place of the target.
 
 ### A drawing keeps its own definitions
-Proved:
+These are proved:
 - A drawing's references follow the rules above, and each leads to the kind of element that's listed
   under "Inline SVG".
 - No element leads back to itself, through those references and what each element holds.
@@ -289,19 +293,20 @@ Proved:
   that it may begin with.
 
 ### A data block carries its value
-Proved:
+These are proved:
 - The text that you gave is one JSON value, by Stet's grammar of JSON, and so is what's written.
 - The two have the same strings once escapes are decoded, and the same bytes outside the strings.
 - What's written has no `<`, ESC or NUL, so it can't end the block.
 - `data_block` makes a `script` that holds your text and has a `type`. An accepted block has no
   `src`, and its type ends in `/json` or `+json`, before any parameters.
 
-Only tested: that a repeated name is refused, the limit on depth, and that half a surrogate pair
-reads back as itself. That a block keeps your attributes, its default type, and the rest of the rule
-for types.
+These are only tested:
+- A repeated name is refused, and so is JSON that's nested too deep.
+- Half a surrogate pair reads back as itself.
+- A block keeps your attributes, gets its default type, and follows the rest of the rule for types.
 
 ### Indenting leaves text alone
-Proved:
+These are proved:
 - Compact HTML gets no line breaks. Indented HTML gets them only at the edge of a block, or in the
   head.
 - None is added anywhere inside an element that has text as a child, or that's an `svg`, inline,
@@ -309,10 +314,10 @@ Proved:
 - If the `body` is such an element, none is added between `</body>` and `</html>` either, since a
   browser would move it inside.
 
-Only tested: which `style` values stop an element counting as a block, and that lines are broken at
-all.
+Which `style` values stop an element counting as a block is only tested, and so is the fact that
+lines are broken at all.
 
 ### Classes are merged
-Proved: an element's class lists are written as one, which has each class once, in the order they
-first appear. The same goes for a list of references, such as `aria-describedby`. A NUL counts as
-U+FFFD.
+It's proved that an element's class lists are written as one, which has each class once, in the
+order they first appear. The same goes for a list of references, such as `aria-describedby`. A NUL
+counts as U+FFFD.
