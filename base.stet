@@ -27,7 +27,7 @@ spec fn has_base_address(outline: Outline) -> Bool {
   }
 }
 
-internal fn has_base(outline: Outline) -> Bool {
+internal fn base_has_href(outline: Outline) -> Bool {
   claim result == has_base_address(outline)
 
   outline.items.any(

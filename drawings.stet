@@ -1,5 +1,5 @@
-// Which references an element is *drawn with*, and what kind of element each has to lead to. Those
-// are its paints, and the `href` of a `use` or a gradient.
+// An element is *drawn with* the targets of its paints, and of its `href` if it's a `use` or a
+// gradient. This says what kind of element each of those has to be.
 
 import ./nodes { Attribute }
 import ./outline { Outline }
@@ -48,8 +48,9 @@ internal fn is_drawable(outline: Outline, at: Size, attribute: Str, target: Tag)
 }
 
 table can_be_made_from(referrer: Tag?, parent: Tag?, target: Tag) -> Bool {
-  some(:use) | some(:clipPath)                       | _ => target.is_shape() or target is :text
-  some(:use) | _                                     | _ => target.is_shape() or target is :text | :g | :symbol | :svg | :use
-  some(:linearGradient) or some(:radialGradient) | _ | _ => target.is_gradient()
-  _          | _                                     | _ => true
+  some(:use)            | some(:clipPath) | _ => target.is_shape() or target is :text
+  some(:use)            | _               | _ => target.is_shape() or target is :text | :g | :symbol | :svg | :use
+  some(:linearGradient) | _               | _ => target.is_gradient()
+  some(:radialGradient) | _               | _ => target.is_gradient()
+  _                     | _               | _ => true
 }

@@ -154,7 +154,7 @@ test "no other attribute is taken for a list, a reference, an address or code" {
     names.append(own_attributes(tag).words().map(name => "{name}"))
   }
 
-  // tests/references.tests, tests/scripts.tests and tests/drawings.tests try each of these.
+  // The tests of references, addresses, scripts and drawings, in tests/, try each of these.
   expect Set.of(names.filter(name => role_of(name) is not :plain)) == Set.of(
     """
       class id usemap srcdoc action cite data formaction href poster src clip-path fill mask stroke

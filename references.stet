@@ -2,7 +2,7 @@
 // and its labels, so that the first of all those problems on the page is the one that's reported.
 
 import ./addresses { as_read }
-import ./base { check_under_base, has_base, stays_on_page }
+import ./base { base_has_href, check_under_base, stays_on_page }
 import ./drawings { has_gradient_at, is_drawn }
 import ./ids { Ids }
 import ./labels { check_label, has_one_field }
@@ -62,7 +62,7 @@ internal fn resolve(outline: Outline, ids: Ids) -> Resolution fails Problem {
     }
   }
 
-  is_under_base = has_base(outline)
+  is_under_base = base_has_href(outline)
   var rewrites = Rewrites(), drawn = List<Dependency>()
   for at, item in outline.items {
     // The labels and addresses so far have been checked.
